@@ -1,0 +1,101 @@
+// The train's motion, and the clacks that it makes. Time passes in whole milliseconds and distance
+// in whole specks, so no rounding builds up however long the ride is.
+import ./speed { Controls, Speed }
+import ./track { Track }
+import ./train { Axle }
+
+// A mile an hour is 22/15 feet a second. A speck is the unit that makes one millisecond's travel
+// whole at every speed.
+pub const specks_per_foot = 15_000_000
+pub const specks_per_speed = 22
+
+// The axle with this index reached the joint that's `joint` feet along the line, at this
+// millisecond of the ride.
+pub data Clack { axle: Size, joint: Int, time: Int }
+
+// `distance` is how far along the line the train's nose is, in specks.
+pub data Ride { time: Int = 0, distance: Int = 0, speed: Speed = 0 } where distance >= 0
+
+// The last whole foot of the line that the nose has reached.
+pub fn Ride.foot(self) -> Int { @distance / specks_per_foot }
+
+// Lets time pass, and gives the clacks that it brings.
+pub fn Ride.advance(
+  edit self,
+  ms: Size,
+  controls: Controls,
+  axles: [Axle],
+  track: Track,
+) -> List<Clack> {
+  // Each axle sounds exactly once for each joint that it crosses, and nothing else sounds.
+  claim sounds_once_each(result, axles, track, old @foot(), @foot())
+
+  // At a steady speed, a clack's time is its distance divided by that speed. Which clacks there are
+  // depends only on distance, so another speed stretches the same rhythm.
+  claim if old @speed == controls.steady_speed() {
+    @speed == old @speed and every clack in result { is_on_time(clack, axles, old self) }
+  }
+
+  claim @time == old @time + ms and @distance >= old @distance
+
+  var clacks = List<Clack>()
+  for done in 0..ms {
+    invariant @time == old @time + done and @distance >= old @distance
+    invariant sounds_once_each(clacks, axles, track, old @foot(), @foot())
+    invariant if old @speed == controls.steady_speed() {
+      @speed == old @speed
+        and @distance == old @distance + done * @speed * specks_per_speed
+        and every clack in clacks { is_on_time(clack, axles, old self) }
+    }
+
+    last_foot = @foot()
+    @time += 1
+    @speed = controls.next_speed(@speed)
+    @distance += @speed * specks_per_speed
+
+    // A foot takes ten milliseconds at the top speed, so none is ever skipped.
+    if @foot() > last_foot { clacks.extend(@clacks_here(axles, track)) }
+  }
+
+  clacks
+}
+
+fn Ride.clacks_here(self, axles: [Axle], track: Track) -> List<Clack> {
+  claim sounds_once_each(result, axles, track, @foot() - 1, @foot())
+  claim every clack in result {
+    clack.time == @time and clack.joint + axles[clack.axle].offset == @foot()
+  }
+
+  var clacks = List<Clack>()
+  for index, axle in axles {
+    place = @foot() - axle.offset
+    if track.has_joint_at(place) {
+      clacks.push(Clack { axle: index, joint: place, time: @time })
+    }
+  }
+
+  clacks
+}
+
+// Whether these are just the clacks that are due as the nose moves from one foot to another.
+spec fn sounds_once_each(clacks: [Clack], axles: [Axle], track: Track, from: Int, to: Int) -> Bool {
+  (every clack in clacks { clack.axle < axles.size }) and every index, axle in axles {
+    every place: Int {
+      times_sounded(clacks, index, place)
+        == Int(place % track.rail == 0 and from - axle.offset < place <= to - axle.offset)
+    }
+  }
+}
+
+spec fn times_sounded(clacks: [Clack], axle: Int, joint: Int) -> Int {
+  clacks.count(clack => clack.axle == axle and clack.joint == joint)
+}
+
+// Whether the clack comes in the millisecond in which its axle gets to its joint, for a train that
+// keeps the speed that it had at `start`.
+spec fn is_on_time(clack: Clack, axles: [Axle], start: Ride) -> Bool {
+  if clack.axle >= axles.size { return false }
+  way = (clack.joint + axles[clack.axle].offset) * specks_per_foot - start.distance
+  pace = start.speed * specks_per_speed
+  (clack.time - start.time - 1) * pace < way <= (clack.time - start.time) * pace
+}
