@@ -10,7 +10,7 @@ pub data Unit { number: Int, vehicle: Vehicle, front: Int }
 
 // `offset` is in feet behind the train's nose, and `unit` is the number of the unit that it
 // carries.
-pub data Axle { offset: Int, unit: Int, vehicle: Vehicle }
+pub data Axle { offset: Size, unit: Int, vehicle: Vehicle }
 
 pub fn Train.units(self) -> List<Unit> {
   var units: List<Unit> = [Unit { number: 0, vehicle: :engine, front: 0 }]

@@ -1,0 +1,102 @@
+// Names a train's rhythm by the closest stored pattern. A loop has no first note of its own, so any
+// axle may be the downbeat.
+import ./bar { Bar, Tick, ticks_per_bar }
+import ./patterns { Pattern }
+import ./track { Track }
+import ./train { Axle, Train }
+
+// A pattern is too far off if it misses by more than a thirty-second of the bar.
+pub const tolerance = ticks_per_bar / 32
+
+// `downbeat` is the offset of the axle that plays the pattern's first note, and `miss` is in ticks.
+pub data Fit { pattern: Pattern, downbeat: Size, miss: Int }
+
+pub fn name_feel(train: Train, track: Track) -> Fit? {
+  closest_fit(patterns.stored, train.axles(), track)
+}
+
+// In a tie, the axle that's nearer the nose wins, and then the earlier pattern.
+fn closest_fit(stored: [Pattern], axles: [Axle], track: Track) -> Fit? {
+  // The fit is a true one, and is near enough.
+  claim if result is some(fit) { is_true_fit(fit, stored, axles, track) }
+
+  // Nothing is closer, and if there's no fit then everything is too far off.
+  claim every axle in axles {
+    every pattern in stored {
+      if result is some(fit) {
+        miss_of(pattern, axles, track, axle.offset) >= fit.miss
+      } else {
+        miss_of(pattern, axles, track, axle.offset) * 32 > ticks_per_bar
+      }
+    }
+  }
+
+  var best: Fit? = none
+  for axle in axles {
+    clacks = ticks_of(axles, Bar { track, downbeat: axle.offset })
+    for pattern in stored {
+      miss = distance(clacks, pattern.notes)
+      if miss < miss_to_beat(best) { best = Fit { pattern, downbeat: axle.offset, miss } }
+    }
+  }
+
+  best
+}
+
+fn miss_to_beat(best: Fit?) -> Int { best?.miss else (tolerance + 1) }
+
+fn ticks_of(axles: [Axle], bar: Bar) -> List<Tick> { axles.map(axle => bar.tick_of(axle.offset)) }
+
+// How far apart two rhythms are, which is the furthest that a note of either is from the other's.
+fn distance(clacks: [Tick], notes: [Tick]) -> Int {
+  // A name never hides a stray clack, or promises a note that no axle plays.
+  claim every reach in 0..ticks_per_bar {
+    (result <= reach) == (are_near(clacks, notes, reach) and are_near(notes, clacks, reach))
+  }
+
+  max(furthest_gap(clacks, notes), furthest_gap(notes, clacks))
+}
+
+fn furthest_gap(ticks: [Tick], others: [Tick]) -> Int {
+  claim every reach in 0..ticks_per_bar { (result <= reach) == are_near(ticks, others, reach) }
+
+  var furthest = 0
+  for tick in ticks { furthest = max(furthest, nearest_gap(tick, others)) }
+
+  furthest
+}
+
+fn nearest_gap(tick: Tick, others: [Tick]) -> Int {
+  claim every reach in 0..ticks_per_bar { (result <= reach) == is_near(tick, others, reach) }
+
+  var nearest = ticks_per_bar
+  for other in others {
+    // The bar repeats, so its end is next to its start.
+    apart = (tick - other).abs()
+    nearest = min(nearest, min(apart, ticks_per_bar - apart))
+  }
+
+  nearest
+}
+
+spec fn are_near(ticks: [Tick], others: [Tick], reach: Int) -> Bool {
+  every tick in ticks { is_near(tick, others, reach) }
+}
+
+spec fn is_near(tick: Tick, others: [Tick], reach: Int) -> Bool {
+  any other in others {
+    (tick - other).floor_mod(ticks_per_bar) <= reach
+      or (other - tick).floor_mod(ticks_per_bar) <= reach
+  }
+}
+
+fn miss_of(pattern: Pattern, axles: [Axle], track: Track, downbeat: Size) -> Int {
+  distance(ticks_of(axles, Bar { track, downbeat }), pattern.notes)
+}
+
+spec fn is_true_fit(fit: Fit, stored: [Pattern], axles: [Axle], track: Track) -> Bool {
+  stored.has(fit.pattern)
+    and (any axle in axles { axle.offset == fit.downbeat })
+    and fit.miss == miss_of(fit.pattern, axles, track, fit.downbeat)
+    and fit.miss * 32 <= ticks_per_bar
+}
