@@ -1,0 +1,25 @@
+// All that the player chooses, apart from how to drive.
+import ./track { Track }
+import ./train { Train, Unit }
+
+// `seat` is in feet behind the train's nose.
+pub type Setup { pub readonly train: Train, pub readonly track: Track, pub readonly seat: Size }
+  claim @seat <= @train.length()
+
+// A seat that's off the train moves to its nearer end, as when its car has been uncoupled.
+pub fn Setup.new(train: Train, track: Track, seat: Int) -> Setup {
+  claim result.train == train and result.track == track
+  claim if 0 <= seat <= train.length() { result.seat == seat }
+
+  Setup { train, track, seat: seat.clamp(0, train.length()) }
+}
+
+pub const opening = Setup(Train { cars: [:boxcar] }, :prairie, 20)
+
+pub fn Setup.with_train(self, train: Train) -> Setup { Setup(train, @track, @seat) }
+pub fn Setup.with_track(self, track: Track) -> Setup { Setup(@train, track, @seat) }
+pub fn Setup.with_seat(self, seat: Int) -> Setup { Setup(@train, @track, seat) }
+
+pub fn Setup.seated_unit(self) -> Unit {
+  @train.units().last_where(unit => unit.front <= @seat) else panic("the engine starts at 0")
+}
