@@ -1,4 +1,5 @@
 // The train, track and seat that the player has chosen, and what follows from them.
+import ../rules/bar { Bar }
 import ../rules/naming
 import ../rules/setup
 import ../rules/stock { Car }
@@ -9,6 +10,7 @@ pub var chosen = setup.opening
 
 pub live axles = @chosen.train.axles()
 pub live fit = naming.name_feel(@chosen.train, @chosen.track)
+pub live written = Bar { track: @chosen.track, downbeat: @fit?.downbeat else @axles[0].offset }
 
 pub fn couple(car: Car) {
   if @chosen.train.coupled(car) is some(longer) { set_train(longer) }

@@ -1,0 +1,57 @@
+import test_tabs { BrowserTab, css, open_tab }
+
+with test_tabs
+
+// An attribute of the dots for the axles at these offsets.
+fn dots(tab: BrowserTab, name: Str, offsets: [Int]) -> List<Text> {
+  offsets.map(offset => tab.attribute(css("#note-{offset}"), name) else "missing")
+}
+
+test "each axle has a dot at its place in the bar, as large as it is loud" {
+  tab = open_tab("/")
+
+  // The axles are 0, 24, 40 and 64 feet behind the first, and a foot of a 48 ft rail is 12 wide.
+  expect dots(tab, "cx", [8, 32, 48, 72]) == ["0", "288", "480", "192"]
+  expect tab.name_of(css(".score svg")) == "Clacks at 0, 16, 24, 40 feet into the bar"
+
+  // They're 12, 12, 28 and 52 feet from the seat.
+  expect dots(tab, "r", [8, 32, 48, 72]) == ["12.8", "12.8", "11", "9.3"]
+  expect tab.texts(css(".lane text")) == ["Engine", "Boxcar"]
+  expect tab.texts(css(".ruler text")) == ["0 ft", "12 ft", "24 ft", "36 ft", "48 ft"]
+  expect tab.texts(css("#legend"))[0].starts_with("4 clacks in each 48 ft bar.")
+  expect tab.texts(css("#fit")) == ["Dead on"]
+}
+
+test "a shuffle is written as two triplets" {
+  tab = open_tab("/")
+  expect tab.count(css(".score .head")) == 4
+  for x in [0, 192, 288, 480] { expect tab.count(css(".score .head[cx='{x}']")) == 1 }
+  expect tab.count(css(".score .triplet")) == 2 and tab.count(css(".score .flag")) == 2
+}
+
+test "the bar starts at the axle that plays the pattern's first note" {
+  tab = open_tab("/")
+  tab.click("Quarry, 32 ft rails")
+
+  // A gallop starts with its long note, which is the boxcar's first axle.
+  expect dots(tab, "cx", [8, 32, 48, 72]) == ["432", "288", "0", "432"]
+  expect tab.count(css(".score .head")) == 3 and tab.count(css(".score .beam")) == 3
+}
+
+test "a near miss says how far off it is" {
+  tab = open_tab("/")
+  tab.click("Uncouple car 1, Boxcar")
+  tab.click("Couple Log car")
+  tab.click("Coast, 64 ft rails")
+
+  // A tresillo falls at 0, 24 and 48 feet, so two clacks are 2 feet of the 64 early.
+  expect tab.name_of(css(".score svg")) == "Clacks at 0, 22, 24, 46 feet into the bar"
+  expect tab.texts(css("#feel, #fit")) == ["Tresillo", "Off by up to 3.1% of the bar"]
+}
+
+test "a bar that has no name is still written out" {
+  tab = open_tab("/")
+  tab.click("Summit, 72 ft rails")
+  expect tab.texts(css("#fit")) == ["Too far from every stored pattern"]
+  for x in [0, 192, 320, 512] { expect tab.count(css(".score .head[cx='{x}']")) == 1 }
+}
