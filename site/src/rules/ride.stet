@@ -7,7 +7,7 @@ import ./train { Axle }
 // A mile an hour is 22/15 feet a second. A speck is the unit that makes one millisecond's travel
 // whole at every speed.
 pub const specks_per_foot = 15_000_000
-pub const specks_per_speed = 22
+const specks_per_speed = 22
 
 // The axle with this index reached the joint that's `joint` feet along the line, at this
 // millisecond of the ride.
@@ -18,6 +18,12 @@ pub data Ride { time: Int = 0, distance: Int = 0, speed: Speed = 0 } where dista
 
 // The last whole foot of the line that the nose has reached.
 pub fn Ride.foot(self) -> Int { @distance / specks_per_foot }
+
+pub fn Ride.feet_a_second(self) -> F64 {
+  F64(@speed * specks_per_speed * 1000) / F64(specks_per_foot)
+}
+
+pub fn Ride.bars_a_minute(self, track: Track) -> F64 { @feet_a_second() * 60.0 / F64(track.rail) }
 
 // Lets time pass, and gives the clacks that it brings.
 pub fn Ride.advance(

@@ -1,0 +1,64 @@
+// The driver's controls and gauges.
+import ../rules/speed { Notch, one_mph, top_notch }
+import ../state/depot
+import ../state/driver
+import ../state/hands { Lever }
+
+pub view Cab() {
+  <section class="cab panel" aria-label="Cab">
+    <Throttle/>
+    <HeldButton lever={:brake} label="Brake" key_cap="B" class="brake"/>
+    <Gauges/>
+  </section>
+}
+
+view Throttle() {
+  <div class="throttle">
+    <header><h2>"Throttle"</h2><p>"Keys 0 to {top_notch}"</p></header>
+    <input
+      id="throttle"
+      type="range"
+      aria-label="Throttle"
+      min="0"
+      max={top_notch}
+      value={driver.notch}
+      on.input={driver.set_throttle(value)}
+    />
+    <div class="notches" aria-hidden="true">
+      for notch in 0..=top_notch {
+        <span class.current={notch == driver.notch}>"{notch}"</span>
+      }
+    </div>
+  </div>
+}
+
+view Gauges() {
+  live mph = F64(driver.journey.speed) / F64(one_mph)
+  live tempo = driver.journey.bars_a_minute(depot.chosen.track)
+
+  <dl class="gauges">
+    <div><dt>"mph"</dt><dd id="speed">{@mph.to_fixed(0)}</dd></div>
+    <div><dt>"bars a minute"</dt><dd id="tempo">{@tempo.to_fixed(0)}</dd></div>
+  </dl>
+}
+
+// The page hears a key being let go, since the focus may have left this button by then. The empty
+// on.pointermove makes the button follow a pointer that slides off it.
+view HeldButton(lever: Lever, label: Str, key_cap: Str, ...button) {
+  <button
+    class="plain held"
+    aria-label={label}
+    aria-keyshortcuts={key_cap}
+    aria-pressed={hands.is_held(lever)}
+    on.pointerdown={if event.button == 0 { hands.hold(:pointer(event.id), lever) }}
+    on.pointermove={}
+    on.pointerup={hands.let_go(:pointer(event.id))}
+    on.pointercancel={hands.let_go(:pointer(event.id))}
+    on.contextmenu.prevent={}
+    on.keydown={if event.key is " " | "Enter" { hands.hold(:key(event.code), lever) }}
+    ...
+  >
+    <strong>{label}</strong>
+    <small>"hold " <kbd>{key_cap}</kbd></small>
+  </button>
+}
