@@ -1,10 +1,20 @@
+import ./audio/speaker { Speaker }
+import ./audio/web_speaker { WebSpeaker }
 import ./state/keys
 import ./views/cab { Cab }
 import ./views/score { Score }
 import ./views/yard { Yard }
 
+with Speaker = WebSpeaker {}
+
 view Page() {
-  <main class="dark" on.keydown={keys.press(event)} on.keyup={keys.release(event)}>
+  // A finger is allowed to start sound only as it lifts.
+  <main
+    class="dark"
+    on.keydown={keys.press(event)}
+    on.keyup={keys.release(event)}
+    on.pointerup={Speaker.wake()}
+  >
     <h1>"Rail Joint Shuffle"</h1>
     <Cab/>
     <div class="desk">

@@ -1,12 +1,15 @@
 // Runs the ride against the clock.
-import ../rules/ride { Ride }
+import ../audio/speaker { Hit, Speaker }
+import ../audio/timing
+import ../rules/ride { Clack, Ride }
+import ../rules/seat
 import ../rules/speed { Controls, Notch }
 import ./depot
 import ./hands
 
 // If the page stalls for longer than this, the train stalls with it. Catching up would sound all
 // the missed clacks at once.
-const longest_step_ms = 100
+const longest_step_ms = timing.lag_ms
 
 pub var notch: Notch = 0
 pub var journey = Ride {}
@@ -15,7 +18,10 @@ var clock_ms = 0
 live controls = Controls { notch: @notch, is_braking: hands.is_held(:brake) }
 live is_running = @journey.speed > 0 or @controls.steady_speed() > 0
 
-pub fn set_throttle(next: Notch) { @notch = next }
+pub fn set_throttle(next: Notch) {
+  Speaker.wake()
+  @notch = next
+}
 
 task follow_frames {
   run while @is_running
@@ -43,5 +49,18 @@ fn catch_up() {
   now = read_clock()
   step = min(now - @clock_ms, longest_step_ms)
   @clock_ms = now
-  _ = @journey.advance(step, @controls, depot.axles, depot.chosen.track)
+  clacks = @journey.advance(step, @controls, depot.axles, depot.chosen.track)
+  if not clacks.is_empty() {
+    Speaker.play(clacks.map(clack => heard_from_seat(clack)), @journey.time)
+  }
+}
+
+fn heard_from_seat(clack: Clack) -> Hit {
+  axle = depot.axles[clack.axle]
+  Hit {
+    vehicle: axle.vehicle,
+    time: clack.time,
+    volume: seat.volume(depot.chosen.seat, axle.offset),
+    pan: seat.pan(depot.chosen.seat, axle.offset),
+  }
 }

@@ -1,0 +1,9 @@
+import ./speaker { Hit, Speaker }
+
+// A speaker that makes no sound. A test reads the calls that it was given.
+pub data Listener {}
+
+pub Listener is Speaker {
+  fn wake(self) {}
+  fn play(self, _hits: [Hit], _now: Int) {}
+}

@@ -1,0 +1,62 @@
+// Synthesizes each vehicle's clack, as a thump from its body, a ring from its wheel and a burst of
+// grit. The vehicles are tuned like a drum kit, with the engine as the bass drum.
+import math { tau }
+import random
+import ../rules/stock { Vehicle }
+
+pub const sample_rate = 44_100
+const clack_samples = sample_rate / 5
+
+// The pitches are in hertz, and `ring_time` is the seconds in which the ring fades to about a
+// third.
+data Voice { thump: F64, ring: F64, ring_time: F64, grit: F64 }
+
+table voice_of(vehicle: Vehicle) -> Voice {
+  :engine  => Voice { thump: 62.0, ring: 311.0, ring_time: 0.022, grit: 0.5 }
+  :tanker  => Voice { thump: 139.0, ring: 622.0, ring_time: 0.055, grit: 0.4 }
+  :boxcar  => Voice { thump: 117.0, ring: 466.0, ring_time: 0.02, grit: 0.9 }
+  :ore     => Voice { thump: 156.0, ring: 831.0, ring_time: 0.016, grit: 1.3 }
+  :caboose => Voice { thump: 185.0, ring: 932.0, ring_time: 0.024, grit: 0.6 }
+  :logs    => Voice { thump: 104.0, ring: 740.0, ring_time: 0.014, grit: 0.3 }
+  :hopper  => Voice { thump: 92.0, ring: 415.0, ring_time: 0.03, grit: 1.4 }
+  :coach   => Voice { thump: 78.0, ring: 554.0, ring_time: 0.018, grit: 0.7 }
+  :diner   => Voice { thump: 208.0, ring: 1245.0, ring_time: 0.035, grit: 0.8 }
+}
+
+// A struck steel bar rings at these multiples of its lowest pitch.
+const overtones = [1.0, 2.76, 5.4]
+
+// The samples of one clack, whose peak is 1.
+pub fn clack(vehicle: Vehicle) -> List<F32> {
+  voice = voice_of(vehicle)
+  var rng = random.new(1), noise = 0.0, samples = List<F64>()
+  for index in 0..clack_samples {
+    time = F64(index) / F64(sample_rate)
+
+    // Following the white noise only part of the way takes the hiss off it.
+    noise += 0.45 * (rng.float() * 2.0 - 1.0 - noise)
+    grit = 2.0 * voice.grit * noise * (-time / 0.014).exp()
+    samples.push((thump(voice, time) + ring(voice, time) + grit) * edge_fade(index))
+  }
+
+  peak = samples.map(sample => sample.abs()).max() else panic("a clack has samples")
+  samples.map(sample => F32(sample / peak))
+}
+
+// The pitch starts high and drops at once, as a drum skin's does.
+fn thump(voice: Voice, time: F64) -> F64 {
+  cycles = voice.thump * (time + 0.015 * (1.0 - (-time / 0.012).exp()))
+  (tau * cycles).sin() * (-time / 0.04).exp()
+}
+
+fn ring(voice: Voice, time: F64) -> F64 {
+  overtones.sum(ratio => {
+    fade = (-time * ratio.sqrt() / voice.ring_time).exp()
+    0.7 * (tau * voice.ring * ratio * time).sin() * fade / ratio.sqrt()
+  })
+}
+
+// A sound that began or ended abruptly would add a click of its own.
+fn edge_fade(index: Int) -> F64 {
+  min(1.0, min(F64(index) / 12.0, F64(clack_samples - 1 - index) / 2000.0))
+}

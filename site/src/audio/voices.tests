@@ -1,0 +1,11 @@
+fn energy(samples: [F32]) -> F64 { samples.sum(sample => F64(sample) * F64(sample)) }
+
+test "a clack is one strike that dies away, and never clips" {
+  samples = clack(each(Vehicle.all))
+  expect samples.all(sample => -1.0 <= sample <= 1.0)
+  expect samples.first() == 0.0 and samples.last() == 0.0
+
+  stretches = samples.chunks(sample_rate / 40).map(stretch => energy(stretch))
+  expect stretches[0] > 30.0
+  for i in 1..stretches.size { expect stretches[i] < stretches[i - 1] }
+}

@@ -1,0 +1,71 @@
+import test_tabs { open_tab, wait }
+import ../audio/listener { Listener }
+
+with test_tabs, Speaker = Listener {}
+
+fn heard() -> List<Hit> { Speaker.play.calls.flat_map(call => call.args.hits) }
+
+// The shuffle's clacks are 16, 8, 16 and 8 feet apart. The train takes 70 feet to reach the sixth
+// notch's speed, so the gaps are timed from the sixth clack, which is at 72.
+fn expect_shuffle(hits: [Hit], feet_a_second: F64) {
+  expect hits.size >= 8
+  for i, hit in hits {
+    expect hit.vehicle == if i % 2 == 0 { :engine } else { :boxcar }
+    if i <= 5 { continue }
+    feet = if i % 2 == 0 { 8.0 } else { 16.0 }
+    expect (F64(hit.time - hits[i - 1].time) - 1000.0 * feet / feet_a_second).abs() < 1.0
+  }
+}
+
+test "the speaker gets the same shuffle at each steady speed, however often frames come" {
+  (digit, feet_a_second) = each((3, 35.2), (6, 70.4))
+  tab = open_tab("/")
+  tab.set_frame_rate(each(13, 60))
+  tab.press("{digit}")
+  wait(5s)
+  expect_shuffle(heard(), feet_a_second)
+}
+
+test "a page that keeps stalling neither drops clacks nor bunches them" {
+  tab = open_tab("/")
+  tab.set_frame_rate(2)
+  tab.press("3")
+  wait(25s)
+  expect_shuffle(heard(), 35.2)
+  expect Speaker.play.calls.all(call => call.args.hits.size == 1)
+}
+
+test "the beat goes on while the tab is hidden" {
+  tab = open_tab("/")
+  tab.press("3")
+  wait(1s)
+  tab.hide()
+  wait(4s)
+  tab.show()
+  wait(900ms)
+
+  // Pulling away costs 0.73 seconds, so the nose has gone 182 feet. The 16th clack is at 192.
+  expect heard().size == 15
+  expect_shuffle(heard(), 35.2)
+}
+
+test "stopping and starting repeats no clack, and skips none" {
+  tab = open_tab("/")
+  wait(1s)
+  expect heard().is_empty()
+  tab.press("4")
+  expect not Speaker.wake.calls.is_empty()
+  for _ in 0..8 {
+    wait(700ms)
+    tab.key_down("b")
+    wait(700ms)
+    tab.key_up("b")
+  }
+
+  // The four axles are 12, 52, 12 and 28 feet from the seat, and only the first is ahead of it.
+  expect heard().size >= 8
+  for i, hit in heard() {
+    expect hit.volume == [0.7272, 0.3809, 0.7272, 0.5333][i % 4]
+    expect (hit.pan < 0.0) == (i % 4 == 0)
+  }
+}
