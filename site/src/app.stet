@@ -2,6 +2,7 @@ import ./audio/speaker { Speaker }
 import ./audio/web_speaker { WebSpeaker }
 import ./state/keys
 import ./views/cab { Cab }
+import ./views/scene { Scene }
 import ./views/score { Score }
 import ./views/yard { Yard }
 
@@ -15,7 +16,7 @@ view Page() {
     on.keyup={keys.release(event)}
     on.pointerup={Speaker.wake()}
   >
-    <h1>"Rail Joint Shuffle"</h1>
+    <Scene/>
     <Cab/>
     <div class="desk">
       <Score/>

@@ -19,5 +19,6 @@ pub fn couple(car: Car) {
 pub fn uncouple(index: Size) { set_train(@chosen.train.uncoupled(index)) }
 pub fn shunt(from: Size, to: Size) { set_train(@chosen.train.shunted(from, to)) }
 pub fn switch_to(next: Track) { @chosen = @chosen.with_track(next) }
+pub fn sit_at(seat: Int) { @chosen = @chosen.with_seat(seat) }
 
 fn set_train(next: Train) { @chosen = @chosen.with_train(next) }

@@ -1,7 +1,7 @@
 // Runs the ride against the clock.
 import ../audio/speaker { Hit, Speaker }
 import ../audio/timing
-import ../rules/ride { Clack, Ride }
+import ../rules/ride { Clack, Ride, specks_per_foot }
 import ../rules/seat
 import ../rules/speed { Controls, Notch }
 import ./depot
@@ -11,17 +11,35 @@ import ./hands
 // the missed clacks at once.
 const longest_step_ms = timing.lag_ms
 
+const glow_ms = 180
+
+// An axle's clack, which is kept until it has been heard and its glow has faded.
+data Flash { offset: Size, time: Int }
+
 pub var notch: Notch = 0
 pub var journey = Ride {}
 var clock_ms = 0
+var flashes = List<Flash>()
+
+// How many feet the pictures show the nose to have gone. They lag the ride just as the sound does.
+pub var travel = 0.0
 
 live controls = Controls { notch: @notch, is_braking: hands.is_held(:brake) }
-live is_running = @journey.speed > 0 or @controls.steady_speed() > 0
+live is_running = @journey.speed > 0 or @controls.steady_speed() > 0 or not @flashes.is_empty()
 
 pub fn set_throttle(next: Notch) {
   Speaker.wake()
   @notch = next
 }
+
+// How brightly an axle is lit, from 1 as its clack is heard down to 0.
+pub fn glow(offset: Size) -> F64 {
+  flash = @flashes.last_where(flash => flash.offset == offset and age_ms(flash, @journey) >= 0)
+    else return 0.0
+  1.0 - F64(age_ms(flash, @journey)) / F64(glow_ms)
+}
+
+fn age_ms(flash: Flash, now: Ride) -> Int { now.time - timing.lag_ms - flash.time }
 
 task follow_frames {
   run while @is_running
@@ -53,6 +71,22 @@ fn catch_up() {
   if not clacks.is_empty() {
     Speaker.play(clacks.map(clack => heard_from_seat(clack)), @journey.time)
   }
+
+  update_pictures(clacks)
+}
+
+fn update_pictures(clacks: [Clack]) {
+  now = @journey
+  @flashes.extend(clacks.map(clack => Flash {
+    offset: depot.axles[clack.axle].offset,
+    time: clack.time,
+  }))
+
+  @flashes.retain(flash => age_ms(flash, now) < glow_ms)
+
+  // This overstates the lag while the train gathers speed, and it mustn't seem to roll backward.
+  lag_feet = now.feet_a_second() * timing.seconds(timing.lag_ms)
+  @travel = max(@travel, F64(now.distance) / F64(specks_per_foot) - lag_feet)
 }
 
 fn heard_from_seat(clack: Clack) -> Hit {

@@ -2,6 +2,8 @@
 header { display: flex; align-items: baseline; justify-content: space-between; }
 p { color: var(--faint); font-size: 0.8rem; }
 
+.start { flex: 0 0 6.5rem; height: auto; border-radius: 0.6rem; background: var(--brass); color: var(--ink); font-size: 1rem; font-weight: 700; line-height: 1.2; white-space: normal; }
+
 .throttle { display: grid; flex: 3 1 16rem; }
 .throttle input { width: 100%; height: 1.7rem; min-height: 0; margin: 0; appearance: none; background: none; cursor: grab; }
 .throttle input::-webkit-slider-runnable-track { height: 0.6rem; border-radius: 1rem; background: linear-gradient(90deg, var(--tile-lit), #eaa52f, #e2483a); }

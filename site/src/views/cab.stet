@@ -4,8 +4,16 @@ import ../state/depot
 import ../state/driver
 import ../state/hands { Lever }
 
+const easy_notch = 3
+
 pub view Cab() {
   <section class="cab panel" aria-label="Cab">
+    <button
+      class="primary start"
+      on.click={driver.set_throttle(if driver.notch == 0 { easy_notch } else { 0 })}
+    >
+      if driver.notch == 0 { "All aboard!" } else { "Roll to a stop" }
+    </button>
     <Throttle/>
     <HeldButton lever={:brake} label="Brake" key_cap="B" class="brake"/>
     <Gauges/>

@@ -75,3 +75,13 @@ test "Enter holds the focused brake, and lets go even after the focus has moved"
   tab.key_up("enter")
   expect not is_braking(tab)
 }
+
+test "one button gets a newcomer going, and then shuts the throttle" {
+  tab = open_tab("/")
+  tab.click("All aboard!")
+  wait(2s)
+  expect gauges(tab) == ["24", "44"]
+  tab.click("Roll to a stop")
+  wait(3100ms)
+  expect gauges(tab) == ["0", "0"] and tab.is_visible("All aboard!")
+}

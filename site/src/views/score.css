@@ -14,6 +14,8 @@ svg { width: 100%; height: auto; overflow: visible; }
 .lane rect { fill: var(--paint); opacity: 0.15; }
 .lane text { fill: var(--ink); font-size: 15px; font-weight: 600; }
 .lane circle { fill: var(--paint); fill-opacity: 0.9; stroke: var(--ink); stroke-width: 1.5; }
+.lane circle.lit { fill: white; stroke: var(--paint); stroke-width: 7; }
+.playhead { fill: var(--signal); }
 
 @media (max-width: 36rem) {
   .lane text, .ruler text { font-size: 21px; }

@@ -4,6 +4,7 @@ import ../rules/naming { Fit }
 import ../rules/seat
 import ../rules/train { Unit }
 import ../state/depot
+import ../state/driver
 import ./staff { FreeStaff, Staff }
 
 // The bar is drawn one unit wide for each tick.
@@ -60,7 +61,22 @@ view WrittenBar() {
     for unit in @units key unit.number {
       <Lane unit={unit} height={lanes_height / F64(@units.size)}/>
     }
+    <Playhead/>
   </svg>
+}
+
+view Playhead() {
+  live bars = (driver.travel - F64(depot.written.downbeat)) / F64(depot.chosen.track.rail)
+
+  if driver.travel > 0.0 {
+    <rect
+      class="playhead"
+      x={@bars.floor_mod(1.0) * bar_width}
+      y="-16"
+      width="2"
+      height={lanes_bottom + 16.0}
+    />
+  }
 }
 
 view Ruler() {
@@ -85,6 +101,7 @@ view Lane(unit: Unit, height: F64) {
     for axle in unit.axles() key axle.offset {
       <circle
         id="note-{axle.offset}"
+        class.lit={driver.glow(axle.offset) > 0.0}
         cx={depot.written.tick_of(axle.offset)}
         r={(15.0 * seat.volume(depot.chosen.seat, axle.offset).sqrt()).round_to(1)}
       />

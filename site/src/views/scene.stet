@@ -1,0 +1,80 @@
+// The train on its line. It's drawn in feet from its nose, and the track slides under it.
+import icons { Icon }
+import ../state/depot
+import ../state/driver
+import ./landscape { Landscape }
+import ./vehicles
+
+// The track is drawn this many feet past each end of the train, which fills the widest window.
+const margin = 120
+
+pub view Scene() {
+  live length = depot.chosen.train.length()
+  live names = depot.chosen.train.units().map(unit => unit.vehicle.label).join(", ")
+
+  <section class="scene" aria-label="The line">
+    <Landscape track={depot.chosen.track} travel={driver.travel}/>
+    <header>
+      <h1>"Rail Joint Shuffle"</h1>
+      <p>"Every axle is a drumstick. Couple cars, pick a seat, and drive."</p>
+    </header>
+    <div class="train" style.--feet="{@length}">
+      <svg viewBox="0 -18 {@length} 23" role="img" aria-label="A train: {@names}">
+        <Line length={@length}/>
+        <path class="headlight" d="M1.5 -10.2L-50 -15V0H-36L1.5 -9z"/>
+        for unit in depot.chosen.train.units() key unit.number {
+          <g class="unit" transform="translate({unit.front} 0)">
+            <vehicles.Drawing vehicle={unit.vehicle} travel={driver.travel}/>
+          </g>
+        }
+        <Sparks/>
+      </svg>
+      <Seat length={@length}/>
+    </div>
+  </section>
+}
+
+view Line(length: Int) {
+  live rail = depot.chosen.track.rail
+  live start = -margin.ceil_div(@rail) * @rail - @rail
+  live end = length + margin
+
+  <linearGradient id="beam">
+    <stop stop-color="#ffe9a300"/><stop offset="1" stop-color="#ffe9a399"/>
+  </linearGradient>
+  <rect class="ballast" x={@start} y="1.2" width={@end - @start} height="20"/>
+  <g id="rails" transform="translate({driver.travel.floor_mod(F64(@rail)).round_to(2)} 0)">
+    <path class="ties" d="M{@start} 1.3H{@end}"/>
+    for joint in @start..@end by @rail {
+      <path class="rail" d="M{F64(joint) + 0.3} 0.4h{F64(@rail) - 0.6}"/>
+      <path class="joint" d="M{joint} 1l1.2 2h-2.4z"/>
+    }
+  </g>
+}
+
+view Sparks() {
+  for axle in depot.axles key axle.offset {
+    glow = driver.glow(axle.offset)
+    if glow > 0.0 {
+      <circle class="spark" cx={axle.offset} cy="-1.8" r={4.2 - 2.2 * glow} opacity={glow}/>
+    }
+  }
+}
+
+// An invisible slider lies along the train, so the seat moves by a click, a drag or the arrow keys.
+view Seat(length: Int) {
+  live seat = depot.chosen.seat
+
+  <input
+    type="range"
+    aria-label="Seat"
+    aria-valuetext="{depot.chosen.seated_unit().vehicle.label}, {@seat} ft from the front"
+    min="0"
+    max={length}
+    value={@seat}
+    on.input={depot.sit_at(value)}
+  />
+  <div class="seat" style.left="{(F64(@seat * 100) / F64(length)).round_to(2)}%" aria-hidden="true">
+    <Icon name={icons.chevron_left}/>"Your seat"<Icon name={icons.chevron_right}/>
+  </div>
+}

@@ -1,0 +1,53 @@
+import test_tabs { css, open_tab, wait }
+import ../audio/listener { Listener }
+import ../audio/speaker { Speaker }
+
+with test_tabs, Speaker = Listener {}
+
+test "the picture has the train's vehicles, and a joint at the end of every rail" {
+  tab = open_tab("/")
+  tab.click("Couple Ore car")
+  tab.click("Coast, 64 ft rails")
+  expect tab.name_of(css(".train > svg")) == "A train: Engine, Boxcar, Ore car"
+  expect tab.attribute(css(".unit:has(.paint-ore)"), "transform") == "translate(80 0)"
+  expect [-64, 0, 48, 64, 128].map(x => tab.count(css(".joint[d^='M{x} ']"))) == [1, 1, 0, 1, 1]
+}
+
+test "a wheel and its dot light up as the joint and the playhead reach them" {
+  tab = open_tab("/")
+  tab.press("1")
+
+  // The first axle gets to its joint after 0.85 seconds, and is heard a tenth later.
+  wait(900ms)
+  expect tab.count(css(".spark, .lane .lit")) == 0
+  wait(100ms)
+  expect tab.attribute(css(".spark"), "cx") == "8"
+  expect tab.attribute(css(".lane .lit"), "id") == "note-8"
+  expect tab.count(css("#rails[transform^='translate(8.']")) == 1
+  expect 0.0 < (tab.attribute(css(".playhead"), "x")?.to_float() else -1.0) < 12.0
+  wait(300ms)
+  expect tab.count(css(".spark, .lane .lit")) == 0
+}
+
+test "moving the seat moves the accent, and leaves the feel" {
+  tab = open_tab("/")
+  tab.type("Seat", "72")
+  expect tab.attribute("Seat", "aria-valuetext") == "Boxcar, 72 ft from the front"
+  expect tab.attribute(css("#note-72"), "r") == "15" and tab.texts(css("#feel")) == ["Shuffle"]
+  tab.press("4")
+  wait(1800ms)
+  volumes = Speaker.play.calls.flat_map(call => call.args.hits).map(hit => hit.volume)
+  expect volumes == [0.3333, 1.0, 0.4444, 0.5714]
+}
+
+test "a click on the train takes that seat, which stays aboard when its car goes" {
+  tab = open_tab("/")
+  tab.point_at("Seat", 8.0 + 60.0 * 7.0, 100.0)
+  tab.pointer_down()
+  tab.pointer_up()
+  expect tab.value("Seat") == "60"
+  marker = tab.bounding_box(css(".seat"))
+  expect (marker.x + marker.width / 2.0).is_near(tab.bounding_box(css(".train")).x + 420.0, 1.0)
+  tab.click("Uncouple car 1, Boxcar")
+  expect tab.attribute("Seat", "aria-valuetext") == "Engine, 40 ft from the front"
+}
