@@ -1,4 +1,4 @@
-import ./speaker { Hit, Speaker }
+import ./speaker { Chime, Hit, Speaker }
 
 // A speaker that makes no sound. A test reads the calls that it was given.
 pub data Listener {}
@@ -6,4 +6,6 @@ pub data Listener {}
 pub Listener is Speaker {
   fn wake(self) {}
   fn play(self, _hits: [Hit], _now: Int) {}
+  fn set_horn(self, _chimes: [Chime]) {}
+  fn hiss(self) {}
 }

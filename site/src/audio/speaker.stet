@@ -4,10 +4,23 @@ import ../rules/stock { Vehicle }
 // `time` is a millisecond of the ride.
 pub data Hit { vehicle: Vehicle, time: Int, volume: F64, pan: F64 }
 
+// The horn's five chimes, which make the chord of an American passenger engine.
+pub table Chime | note: Str | hertz: F64 | key_cap: Str {
+  low           | "D♯4"     | 311.1      | "A"
+  low_middle    | "F♯4"     | 370.0      | "S"
+  middle        | "G♯4"     | 415.3      | "D"
+  high_middle   | "B4"      | 493.9      | "F"
+  high          | "D♯5"     | 622.3      | "G"
+}
+
 pub port Speaker {
   // A browser allows sound only if it's started during a click or a key press.
   wake()
 
   // `now` is the millisecond that the ride has reached.
   play(hits: [Hit], now: Int)
+
+  // Sounds these chimes, and stops the others.
+  set_horn(chimes: [Chime])
+  hiss()
 }

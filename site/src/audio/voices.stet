@@ -60,3 +60,19 @@ fn ring(voice: Voice, time: F64) -> F64 {
 fn edge_fade(index: Int) -> F64 {
   min(1.0, min(F64(index) / 12.0, F64(clack_samples - 1 - index) / 2000.0))
 }
+
+// The brake's burst of air, which does for an open hi-hat.
+pub fn hiss() -> List<F32> {
+  var rng = random.new(2), last = 0.0, samples = List<F32>()
+  for index in 0..sample_rate / 2 {
+    time = F64(index) / F64(sample_rate)
+    swell = min(1.0, time / 0.005) * (-time / 0.08).exp()
+
+    // The differences between samples keep only the top of the noise.
+    noise = rng.float()
+    samples.push(F32((noise - last) * swell))
+    last = noise
+  }
+
+  samples
+}

@@ -9,3 +9,9 @@ test "a clack is one strike that dies away, and never clips" {
   expect stretches[0] > 30.0
   for i in 1..stretches.size { expect stretches[i] < stretches[i - 1] }
 }
+
+test "the brake's hiss never clips, and has died away by its end" {
+  samples = hiss()
+  expect samples.all(sample => -1.0 <= sample <= 1.0)
+  expect energy(samples[..1000]) > 50.0 and energy(samples[samples.size - 1000..]) < 0.01
+}

@@ -1,23 +1,28 @@
 // Plays the page's sound with Web Audio. A browser that has none stays silent.
 import browser
 import ../rules/stock { Vehicle }
-import ./speaker { Hit, Speaker }
+import ./horn { Blast }
+import ./speaker { Chime, Hit, Speaker }
 import ./timing
 import ./voices
 
 const clack_level = 0.55
+const hiss_level = 0.2
 
 // `clacks` has a buffer for each vehicle, and every sound is connected to `bus`.
-data Rig { context: AudioContext, bus: AudioNode, clacks: List<AudioBuffer> }
+data Rig { context: AudioContext, bus: AudioNode, clacks: List<AudioBuffer>, hiss: AudioBuffer }
 
 var built: Rig? = none
 var clock_offset: F64? = none
+var blasts = Map<Chime, Blast>()
 
 pub data WebSpeaker {}
 
 pub WebSpeaker is Speaker {
   fn wake(self) { start_audio() }
   fn play(self, hits: [Hit], now: Int) { book(hits, now) }
+  fn set_horn(self, chimes: [Chime]) { sound_only(chimes) }
+  fn hiss(self) { vent_brake() }
 }
 
 // A resume that the browser didn't allow never ends, so it mustn't block the next.
@@ -37,7 +42,26 @@ fn book(hits: [Hit], now: Int) {
 
   offset = timing.clock_offset(@clock_offset, now, rig.context.current_time)
   @clock_offset = offset
-  for hit in hits { rig.strike(hit, max(0.0, offset + timing.seconds(hit.time))) }
+  for hit in hits {
+    when = max(0.0, offset + timing.seconds(hit.time))
+    rig.play(rig.clacks[Int(hit.vehicle)], clack_level * hit.volume, hit.pan, when)
+  }
+}
+
+fn sound_only(chimes: [Chime]) {
+  rig = @built else return
+  for chime in Chime.all {
+    if chimes.has(chime) {
+      if not @blasts.has(chime) { @blasts[chime] = horn.blow(chime, rig.context, rig.bus) }
+    } else if @blasts.swap_remove(chime) is some(blast) {
+      blast.end(rig.context.current_time)
+    }
+  }
+}
+
+fn vent_brake() {
+  rig = @built else return
+  rig.play(rig.hiss, hiss_level, 0.0, rig.context.current_time)
 }
 
 fn build_rig() -> Rig {
@@ -53,6 +77,7 @@ fn build_rig() -> Rig {
     context,
     bus: limiter,
     clacks: Vehicle.all.map(vehicle => buffer_of(voices.clack(vehicle))),
+    hiss: buffer_of(voices.hiss()),
   }
 }
 
@@ -64,10 +89,10 @@ fn buffer_of(samples: [F32]) -> AudioBuffer {
 
 fn Rig.is_running(self) -> Bool { @context.state == :running }
 
-fn Rig.strike(self, hit: Hit, when: F64) {
-  source = AudioBufferSourceNode(@context, buffer: @clacks[Int(hit.vehicle)])
-  volume = GainNode(@context, gain: clack_level * hit.volume)
-  panner = StereoPannerNode(@context, pan: hit.pan)
+fn Rig.play(self, buffer: AudioBuffer, level: F64, pan: F64, when: F64) {
+  source = AudioBufferSourceNode(@context, buffer: buffer)
+  volume = GainNode(@context, gain: level)
+  panner = StereoPannerNode(@context, pan: pan)
   source.connect(volume)
   volume.connect(panner)
   panner.connect(@bus)

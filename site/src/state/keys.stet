@@ -1,4 +1,5 @@
 // The keyboard. Keys go by their place and not their letter, as on any instrument.
+import ../audio/speaker { Chime }
 import ../rules/speed { Notch }
 import ./driver
 import ./hands { Lever }
@@ -24,7 +25,8 @@ pub fn release(event: KeyEvent) {
 
 fn lever_for(code: Str) -> Lever? {
   if code == "KeyB" { return :brake }
-  none
+  if code == "KeyH" { return :horn }
+  :chime(try Chime.all.first_where(chime => code == "Key{chime.key_cap}"))
 }
 
 fn notch_for(code: Str) -> Notch? {

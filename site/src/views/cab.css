@@ -4,7 +4,7 @@ p { color: var(--faint); font-size: 0.8rem; }
 
 .start { flex: 0 0 6.5rem; height: auto; border-radius: 0.6rem; background: var(--brass); color: var(--ink); font-size: 1rem; font-weight: 700; line-height: 1.2; white-space: normal; }
 
-.throttle { display: grid; flex: 3 1 16rem; }
+.throttle { display: grid; flex: 3 1 12rem; }
 .throttle input { width: 100%; height: 1.7rem; min-height: 0; margin: 0; appearance: none; background: none; cursor: grab; }
 .throttle input::-webkit-slider-runnable-track { height: 0.6rem; border-radius: 1rem; background: linear-gradient(90deg, var(--tile-lit), #eaa52f, #e2483a); }
 .throttle input::-moz-range-track { height: 0.6rem; border-radius: 1rem; background: linear-gradient(90deg, var(--tile-lit), #eaa52f, #e2483a); }
@@ -36,6 +36,10 @@ p { color: var(--faint); font-size: 0.8rem; }
 
 .held small { color: inherit; font-size: 0.7rem; white-space: nowrap; }
 .held kbd { min-width: 0; padding: 0; border: 0; background: none; box-shadow: none; color: inherit; font: inherit; font-weight: 700; }
+.horn { display: flex; flex: 1 1 21rem; gap: 0.25rem; }
+.horn .held { flex: 1; min-width: 0; }
+.horn .whole { flex: 1.5; }
+.held.whole { background: #21756a; }
 .held.brake { flex: 0 0 5.5rem; background: var(--signal); }
 .held[aria-pressed="true"] { background: var(--brass); box-shadow: inset 0 3px rgb(0 0 0 / 0.25); color: var(--ink); }
 

@@ -1,4 +1,5 @@
 // The driver's controls and gauges.
+import ../audio/speaker { Chime }
 import ../rules/speed { Notch, one_mph, top_notch }
 import ../state/depot
 import ../state/driver
@@ -17,6 +18,12 @@ pub view Cab() {
     <Throttle/>
     <HeldButton lever={:brake} label="Brake" key_cap="B" class="brake"/>
     <Gauges/>
+    <div class="horn" role="group" aria-label="The horn and its chimes">
+      <HeldButton lever={:horn} label="Horn" key_cap="H" class="whole"/>
+      for chime in Chime.all {
+        <HeldButton lever={:chime(chime)} label={chime.note} key_cap={chime.key_cap}/>
+      }
+    </div>
   </section>
 }
 

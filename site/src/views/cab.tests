@@ -1,6 +1,8 @@
 import test_tabs { BrowserTab, css, open_tab, wait }
+import ../audio/listener { Listener }
+import ../audio/speaker { Speaker }
 
-with test_tabs
+with test_tabs, Speaker = Listener {}
 
 fn gauges(tab: BrowserTab) -> List<Text> { tab.texts(css("#speed, #tempo")) }
 fn is_braking(tab: BrowserTab) -> Bool { tab.attribute("Brake", "aria-pressed") == "true" }

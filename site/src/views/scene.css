@@ -19,6 +19,7 @@ h1 { font: 700 1.8rem / 1.2 var(--font-heading); }
 .ties { stroke: #76596a; stroke-dasharray: 1.5 2.5; stroke-width: 1; }
 .rail { stroke: #e6dfee; stroke-width: 0.8; }
 .joint { fill: var(--brass); }
+.toot { fill: none; stroke: var(--paper); stroke-linecap: round; stroke-width: 0.5; }
 .spark { fill: #fff6cf99; stroke: var(--brass); stroke-width: 0.5; }
 
 .train input { position: absolute; top: -2.2rem; left: -8px; width: calc(100% + 16px); max-width: none; height: calc(100% + 2.2rem); margin: 0; opacity: 0; cursor: ew-resize; }

@@ -2,6 +2,7 @@
 import icons { Icon }
 import ../state/depot
 import ../state/driver
+import ../state/hands
 import ./landscape { Landscape }
 import ./vehicles
 
@@ -28,6 +29,13 @@ pub view Scene() {
           </g>
         }
         <Sparks/>
+        for chime in hands.sounding {
+          reach = 1.5 + 0.7 * F64(Int(chime))
+          <path
+            class="toot"
+            d="M{9 - 2 * Int(chime)} {-16.0 - reach}q{-reach} {reach} 0 {2.0 * reach}"
+          />
+        }
       </svg>
       <Seat length={@length}/>
     </div>

@@ -1,6 +1,8 @@
 import test_tabs { BrowserTab, css, open_tab }
+import ../audio/listener { Listener }
+import ../audio/speaker { Speaker }
 
-with test_tabs
+with test_tabs, Speaker = Listener {}
 
 // An attribute of the dots for the axles at these offsets.
 fn dots(tab: BrowserTab, name: Str, offsets: [Int]) -> List<Text> {

@@ -1,6 +1,8 @@
 import test_tabs { css, open_tab }
+import ../audio/listener { Listener }
+import ../audio/speaker { Speaker }
 
-with test_tabs
+with test_tabs, Speaker = Listener {}
 
 test "the feel is named again as cars come and go" {
   tab = open_tab("/")

@@ -1,0 +1,45 @@
+import test_tabs { css, open_tab }
+import ../audio/listener { Listener }
+
+with test_tabs, Speaker = Listener {}
+
+fn chimes_heard() -> List<Chime> { Speaker.set_horn.calls.last()?.args.chimes else [] }
+
+test "each chime sounds for as long as its key is held" {
+  tab = open_tab("/")
+  tab.key_down("a")
+  tab.key_down("f")
+  expect chimes_heard() == [:low, :high_middle] and tab.count(css(".toot")) == 2
+  tab.key_up("a")
+  expect chimes_heard() == [:high_middle]
+  tab.key_up("f")
+  expect chimes_heard().is_empty() and tab.count(css(".toot")) == 0
+}
+
+test "letting go of the whole horn leaves a chime that a finger still holds" {
+  tab = open_tab("/")
+  tab.finger_down("G♯4", 10.0, 10.0)
+  tab.key_down("h")
+  expect chimes_heard().size == 5
+  tab.key_up("h")
+  expect chimes_heard() == [:middle]
+  tab.finger_up()
+  expect chimes_heard().is_empty()
+}
+
+test "the horn doesn't stick when its key's release would be missed" {
+  tab = open_tab("/")
+  tab.key_down("h")
+  expect chimes_heard().size == 5
+  if each(true, false) { tab.hide() } else { tab.press("meta") }
+  expect chimes_heard().is_empty()
+}
+
+test "the brake hisses once for each press, though its key repeats" {
+  tab = open_tab("/")
+  tab.key_down("b")
+  tab.key_repeat("b")
+  tab.key_up("b")
+  tab.click("Brake")
+  expect Speaker.hiss.calls.size == 2
+}
