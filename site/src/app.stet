@@ -1,6 +1,8 @@
+import widgets/toasts
 import ./audio/speaker { Speaker }
 import ./audio/web_speaker { WebSpeaker }
 import ./state/keys
+import ./views/book { Book }
 import ./views/cab { Cab }
 import ./views/scene { Scene }
 import ./views/score { Score }
@@ -22,5 +24,7 @@ view Page() {
       <Score/>
       <Yard/>
     </div>
+    <Book/>
+    <toasts.ToastList/>
   </main>
 }

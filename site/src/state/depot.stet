@@ -1,12 +1,20 @@
 // The train, track and seat that the player has chosen, and what follows from them.
+import router
 import ../rules/bar { Bar }
+import ../rules/examples
+import ../rules/link
 import ../rules/naming
-import ../rules/setup
+import ../rules/patterns { Feel }
+import ../rules/setup { Setup }
 import ../rules/stock { Car }
 import ../rules/track { Track }
 import ../rules/train { Train }
+import ./stamps
 
-pub var chosen = setup.opening
+pub var chosen = link.parse(router.query("ride") else "") else setup.opening
+
+// The player's own setup, while they listen to the pattern book's examples.
+pub var set_aside: Setup? = none
 
 pub live axles = @chosen.train.axles()
 pub live fit = naming.name_feel(@chosen.train, @chosen.track)
@@ -18,7 +26,22 @@ pub fn couple(car: Car) {
 
 pub fn uncouple(index: Size) { set_train(@chosen.train.uncoupled(index)) }
 pub fn shunt(from: Size, to: Size) { set_train(@chosen.train.shunted(from, to)) }
-pub fn switch_to(next: Track) { @chosen = @chosen.with_track(next) }
+pub fn switch_to(next: Track) { rearrange(@chosen.with_track(next)) }
 pub fn sit_at(seat: Int) { @chosen = @chosen.with_seat(seat) }
 
-fn set_train(next: Train) { @chosen = @chosen.with_train(next) }
+pub fn borrow_example(feel: Feel) {
+  if @set_aside is none { @set_aside = @chosen }
+  @chosen = examples.example(feel)
+}
+
+pub fn take_back() { @chosen = @set_aside.take() else return }
+
+fn set_train(next: Train) { rearrange(@chosen.with_train(next)) }
+
+// A real change makes the setup the player's own, and earns the stamp for its feel.
+fn rearrange(next: Setup) {
+  if next == @chosen { return }
+  @chosen = next
+  @set_aside = none
+  if @fit is some(fit) { stamps.award(fit.pattern.feel) }
+}

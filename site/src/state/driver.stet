@@ -11,6 +11,7 @@ import ./hands
 // the missed clacks at once.
 const longest_step_ms = timing.lag_ms
 
+const easy_notch = 3
 const glow_ms = 180
 
 // An axle's clack, which is kept until it has been heard and its glow has faded.
@@ -30,6 +31,10 @@ live is_running = @journey.speed > 0 or @controls.steady_speed() > 0 or not @fla
 pub fn set_throttle(next: Notch) {
   Speaker.wake()
   @notch = next
+}
+
+pub fn get_going() {
+  if @notch == 0 { set_throttle(easy_notch) }
 }
 
 // How brightly an axle is lit, from 1 as its clack is heard down to 0.

@@ -24,6 +24,7 @@ pub fn let_go(grip: Grip) { keep_only(@held.filter((other, _) => other != grip))
 pub fn let_go_of_keys() { keep_only(@held.filter((grip, _) => grip is :pointer(_))) }
 
 fn keep_only(still_held: Map<Grip, Lever>) {
+  if still_held == @held { return }
   @held = still_held
   Speaker.set_horn(@sounding)
 }

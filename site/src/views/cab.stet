@@ -5,13 +5,11 @@ import ../state/depot
 import ../state/driver
 import ../state/hands { Lever }
 
-const easy_notch = 3
-
 pub view Cab() {
   <section class="cab panel" aria-label="Cab">
     <button
       class="primary start"
-      on.click={driver.set_throttle(if driver.notch == 0 { easy_notch } else { 0 })}
+      on.click={if driver.notch == 0 { driver.get_going() } else { driver.set_throttle(0) }}
     >
       if driver.notch == 0 { "All aboard!" } else { "Roll to a stop" }
     </button>

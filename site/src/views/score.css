@@ -1,7 +1,9 @@
 .score { display: grid; align-content: space-between; gap: 0.3rem; background: var(--paper); color: var(--ink); }
 header { display: flex; flex-wrap: wrap; gap: 0.1rem 0.9rem; align-items: baseline; }
 q { color: var(--faded-ink); font: italic 1.1rem Georgia, serif; }
-svg { width: 100%; height: auto; overflow: visible; }
+footer { display: flex; gap: 1rem; align-items: center; justify-content: space-between; }
+footer button { flex: none; background: var(--ink); color: var(--paper); }
+.score > svg { width: 100%; height: auto; overflow: visible; }
 
 #feel { color: var(--signal); font: 700 2.2rem / 1.1 var(--font-heading); }
 #feel.unnamed { color: var(--faded-ink); }

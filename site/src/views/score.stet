@@ -1,8 +1,10 @@
 // The written bar. The staff has the named pattern, and the lanes under it have every axle's note.
+import icons { Icon }
 import ../rules/bar { Tick, ticks_per_bar }
 import ../rules/naming { Fit }
 import ../rules/seat
 import ../rules/train { Unit }
+import ../state/address
 import ../state/depot
 import ../state/driver
 import ./staff { FreeStaff, Staff }
@@ -26,10 +28,15 @@ pub view Score() {
       }
     </header>
     <WrittenBar/>
-    <p id="legend">
-      "{depot.axles.size} clacks in each {depot.chosen.track.rail} ft bar. "
-      "Each dot is an axle, and a larger one is louder from your seat."
-    </p>
+    <footer>
+      <p id="legend">
+        "{depot.axles.size} clacks in each {depot.chosen.track.rail} ft bar. "
+        "Each dot is an axle, and a larger one is louder from your seat."
+      </p>
+      <button class="small" on.click={address.copy_link()}>
+        <Icon name={icons.link}/>"Copy link"
+      </button>
+    </footer>
   </section>
 }
 

@@ -14,7 +14,7 @@ test "each axle has a dot at its place in the bar, as large as it is loud" {
 
   // The axles are 0, 24, 40 and 64 feet behind the first, and a foot of a 48 ft rail is 12 wide.
   expect dots(tab, "cx", [8, 32, 48, 72]) == ["0", "288", "480", "192"]
-  expect tab.name_of(css(".score svg")) == "Clacks at 0, 16, 24, 40 feet into the bar"
+  expect tab.name_of(css(".score > svg")) == "Clacks at 0, 16, 24, 40 feet into the bar"
 
   // They're 12, 12, 28 and 52 feet from the seat.
   expect dots(tab, "r", [8, 32, 48, 72]) == ["12.8", "12.8", "11", "9.3"]
@@ -47,7 +47,7 @@ test "a near miss says how far off it is" {
   tab.click("Coast, 64 ft rails")
 
   // A tresillo falls at 0, 24 and 48 feet, so two clacks are 2 feet of the 64 early.
-  expect tab.name_of(css(".score svg")) == "Clacks at 0, 22, 24, 46 feet into the bar"
+  expect tab.name_of(css(".score > svg")) == "Clacks at 0, 22, 24, 46 feet into the bar"
   expect tab.texts(css("#feel, #fit")) == ["Tresillo", "Off by up to 3.1% of the bar"]
 }
 

@@ -1,0 +1,32 @@
+// Keeps the setup in the page's address, so that it outlasts a reload and can be sent to a friend.
+import browser
+import router
+import widgets/toasts
+import ../rules/link
+import ./depot
+
+live written = link.write(depot.chosen)
+
+// Browsers limit how often an address may change, and dragging the seat would pass that limit.
+task follow_setup {
+  restart on @written
+
+  await sleep(400ms)
+  router.replace("?ride={@written}")
+}
+
+task report_damaged_link {
+  if router.query("ride") is some(text) and link.parse(text) is none {
+    toasts.show("That link's train couldn't be read, so here's a shuffle instead.", kind: :warning)
+  }
+}
+
+pub action copy_link() {
+  skip if running
+
+  if await Clipboard.write("{window.origin}{window.location.pathname}?ride={@written}") {
+    toasts.show("Copied a link to this train.", kind: :success)
+  } else {
+    toasts.show("This browser wouldn't copy it. The address bar has the same link.", kind: :warning)
+  }
+}

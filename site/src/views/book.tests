@@ -1,0 +1,65 @@
+import test_tabs { BrowserTab, css, open_tab }
+import ../audio/listener { Listener }
+import ../audio/speaker { Speaker }
+
+with test_tabs, Speaker = Listener {}
+
+fn stamped(tab: BrowserTab) -> List<Text> { tab.texts(css(".ticket.found strong")) }
+
+test "a feel that's made in the yard is stamped once, and stays stamped" {
+  tab = open_tab("/")
+  expect tab.texts(css("#stamp-count")) == ["0 of 16 found."]
+  tab.click("Couple Tanker")
+  tab.click("Uncouple car 2, Tanker")
+  tab.click("Couple Tanker")
+  expect tab.count(css(".toast"), showing: "New stamp: Swing") == 1
+  tab.reload()
+  expect stamped(tab) == ["Shuffle", "Swing"]
+  expect tab.texts(css("#stamp-count")) == ["2 of 16 found."]
+}
+
+test "hearing an example starts the train, and earns no stamp" {
+  tab = open_tab("/")
+  tab.click("Hear Son clave")
+  expect tab.texts(css(".coupled")) == ["Boxcar", "Boxcar", "Ore car"]
+  expect tab.texts(css("#feel, .ticket[aria-current=true] strong")) == ["Son clave", "Son clave"]
+  expect tab.value("Throttle") == "3"
+  tab.type("Seat", "5")
+  tab.click("Coast, 64 ft rails")
+  expect stamped(tab).is_empty()
+}
+
+test "the player's own train comes back after several examples, at the same speed" {
+  tab = open_tab("/")
+  tab.click("Couple Diner")
+  tab.press("6")
+  tab.click("Hear Waltz")
+  tab.click("Hear Polka")
+  tab.click("Back to my train")
+  expect tab.texts(css(".coupled")) == ["Boxcar", "Diner"]
+  expect tab.texts(css(".tracks [aria-pressed=true] strong")) == ["Prairie 48 ft"]
+  expect tab.value("Throttle") == "6" and tab.is_disabled("Back to my train")
+}
+
+test "an example that's been changed is the player's own train" {
+  tab = open_tab("/")
+  tab.click("Hear March")
+  tab.click("Couple Ore car")
+  expect stamped(tab) == ["Gallop"] and tab.is_disabled("Back to my train")
+}
+
+test "two tabs keep each other's stamps" {
+  first = open_tab("/")
+  second = open_tab("/")
+  first.click("Coast, 64 ft rails")
+  second.click("Quarry, 32 ft rails")
+  expect stamped(first) == ["Gallop", "Tresillo"] and stamped(second) == ["Gallop", "Tresillo"]
+}
+
+test "stamps that can't be read don't stop the page" {
+  tab = open_tab("/")
+  tab.store(:local, "stamps", "nonsense")
+  tab.reload()
+  tab.click("Coast, 64 ft rails")
+  expect stamped(tab) == ["Tresillo"]
+}
