@@ -44,7 +44,7 @@ main {
 .panel h2 { font-size: 1rem; }
 .desk { display: grid; grid-template-columns: minmax(0, 6fr) minmax(0, 5fr); gap: 0.75rem; }
 
-/* Toasts show over the sky, where they cover no control. */
+/* At the bottom of the window, a toast would cover the tracks. */
 .toasts { --toasts-inset: 1.2rem 1.2rem auto auto; }
 
 @media (max-width: 60rem) {

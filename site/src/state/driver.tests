@@ -44,7 +44,7 @@ test "the beat goes on while the tab is hidden" {
   tab.show()
   wait(900ms)
 
-  // Pulling away costs 0.73 seconds, so the nose has gone 182 feet. The 16th clack is at 192.
+  // Pulling away costs half a second, so the nose has gone 190 feet. The 16th clack is at 192.
   expect heard().size == 15
   expect_shuffle(heard(), 35.2)
 }
@@ -68,4 +68,20 @@ test "stopping and starting repeats no clack, and skips none" {
     expect hit.volume == [0.7272, 0.3809, 0.7272, 0.5333][i % 4]
     expect (hit.pan < 0.0) == (i % 4 == 0)
   }
+}
+
+test "changing the train or the track makes no clack, and the next ones follow the change" {
+  tab = open_tab("/")
+  tab.press("3")
+
+  // The nose is at 52.8 feet, having clacked at 8, 24, 32 and 48.
+  wait(2s)
+  tab.click("Uncouple car 1, Boxcar")
+  tab.click("Couple Ore car")
+  tab.click("Quarry, 32 ft rails")
+  expect heard().size == 4
+
+  // By 81 feet, it has clacked at 56, 64, 72 and 76.
+  wait(800ms)
+  expect heard()[4..].map(hit => hit.vehicle) == [:ore, :engine, :engine, :ore]
 }

@@ -1,4 +1,12 @@
-header { display: flex; flex-wrap: wrap; gap: 0.3rem 1rem; align-items: baseline; margin-bottom: 0.7rem; outline: none; }
+header {
+  display: flex;
+  flex-wrap: wrap;
+  gap: 0.3rem 1rem;
+  align-items: baseline;
+  margin-bottom: 0.7rem;
+  outline: none;
+}
+
 header p { flex: 1 1 16rem; color: var(--faint); font-size: 0.85rem; }
 header strong { color: var(--brass); }
 
@@ -20,7 +28,16 @@ header strong { color: var(--brass); }
 .ticket[aria-current="true"] { box-shadow: inset 0 0 0 3px var(--brass); }
 .ticket svg { grid-column: 1 / -1; width: 100%; height: auto; }
 
-.stamp { padding: 0 0.25rem; border: 2px solid; border-radius: 0.25rem; color: var(--signal); font-size: 0.65rem; font-weight: 800; text-transform: uppercase; rotate: -7deg; }
+.stamp {
+  padding: 0 0.25rem;
+  border: 2px solid;
+  border-radius: 0.25rem;
+  color: var(--signal);
+  font-size: 0.65rem;
+  font-weight: 800;
+  text-transform: uppercase;
+  rotate: -7deg;
+}
 
 @media (max-width: 46rem) {
   .tickets { grid-template-columns: repeat(2, minmax(0, 1fr)); }

@@ -8,10 +8,26 @@
   border-radius: 1rem;
 }
 
-header { position: relative; display: flex; flex-wrap: wrap; gap: 0 1rem; align-items: baseline; padding: 0.8rem 1.1rem 0; color: var(--paper); }
+header {
+  position: relative;
+  display: flex;
+  flex-wrap: wrap;
+  gap: 0 1rem;
+  align-items: baseline;
+  padding: 0.8rem 1.1rem 0;
+  color: var(--paper);
+}
+
 h1 { font: 700 1.8rem / 1.2 var(--font-heading); }
 
-.train { position: relative; width: calc(var(--feet) * 7px); max-width: 88%; margin-inline: auto; padding-bottom: 0.3rem; }
+.train {
+  position: relative;
+  width: calc(var(--feet) * 7px);
+  max-width: 88%;
+  margin-inline: auto;
+  padding-bottom: 0.3rem;
+}
+
 .train > svg { display: block; width: 100%; overflow: visible; }
 
 .headlight { fill: url(#beam); }
@@ -22,7 +38,17 @@ h1 { font: 700 1.8rem / 1.2 var(--font-heading); }
 .toot { fill: none; stroke: var(--paper); stroke-linecap: round; stroke-width: 0.5; }
 .spark { fill: #fff6cf99; stroke: var(--brass); stroke-width: 0.5; }
 
-.train input { position: absolute; top: -2.2rem; left: -8px; width: calc(100% + 16px); max-width: none; height: calc(100% + 2.2rem); margin: 0; opacity: 0; cursor: ew-resize; }
+.train input {
+  position: absolute;
+  top: -2.2rem;
+  left: -8px;
+  width: calc(100% + 16px);
+  max-width: none;
+  height: calc(100% + 2.2rem);
+  margin: 0;
+  opacity: 0;
+  cursor: ew-resize;
+}
 
 .seat {
   position: absolute;
@@ -40,7 +66,15 @@ h1 { font: 700 1.8rem / 1.2 var(--font-heading); }
   pointer-events: none;
 }
 
-.seat::after { position: absolute; top: calc(100% - 1px); left: calc(50% - 6px); border: 6px solid transparent; border-top: 12px solid var(--paper); content: ""; }
+.seat::after {
+  position: absolute;
+  top: calc(100% - 1px);
+  left: calc(50% - 6px);
+  border: 6px solid transparent;
+  border-top: 12px solid var(--paper);
+  content: "";
+}
+
 input:focus-visible + .seat { outline: 3px solid var(--brass); outline-offset: 2px; }
 
 @media (max-width: 36rem) {

@@ -1,4 +1,11 @@
-.score { display: grid; align-content: space-between; gap: 0.3rem; background: var(--paper); color: var(--ink); }
+.score {
+  display: grid;
+  align-content: space-between;
+  gap: 0.3rem;
+  background: var(--paper);
+  color: var(--ink);
+}
+
 header { display: flex; flex-wrap: wrap; gap: 0.1rem 0.9rem; align-items: baseline; }
 q { color: var(--faded-ink); font: italic 1.1rem Georgia, serif; }
 footer { display: flex; gap: 1rem; align-items: center; justify-content: space-between; }

@@ -1,16 +1,41 @@
 .yard { display: grid; gap: 0.8rem; align-content: space-between; }
-header { display: flex; flex-wrap: wrap; gap: 0 1rem; align-items: baseline; justify-content: space-between; margin-bottom: 0.35rem; }
+
+header {
+  display: flex;
+  flex-wrap: wrap;
+  gap: 0 1rem;
+  align-items: baseline;
+  justify-content: space-between;
+  margin-bottom: 0.35rem;
+}
+
 p { color: var(--faint); font-size: 0.8rem; }
 
 .consist { display: flex; align-items: center; min-height: 2.2rem; outline: none; }
-.consist :global(ul) { display: flex; flex-wrap: wrap; gap: 0.3rem; min-height: 0; margin: 0; padding: 0; }
-.consist :global(li) { gap: 0; padding: 0; border: 0; border-radius: 0.5rem; background: var(--tile); }
+
+.consist :global(ul) {
+  display: flex;
+  flex-wrap: wrap;
+  gap: 0.3rem;
+  min-height: 0;
+  margin: 0;
+  padding: 0;
+}
+
+.consist :global(li) {
+  gap: 0;
+  padding: 0;
+  border: 0;
+  border-radius: 0.5rem;
+  background: var(--tile);
+}
+
 .consist button { width: 1.5rem; min-width: 0; padding: 0; }
 .coupled { border-bottom: 3px solid var(--paint); font-size: 0.8rem; font-weight: 600; }
 
 .sidings, .tracks { display: grid; gap: 0.4rem; }
 .sidings { grid-template-columns: repeat(4, minmax(0, 1fr)); }
-.tracks { grid-template-columns: repeat(5, minmax(0, 1fr)); }
+.tracks { container-type: inline-size; grid-template-columns: repeat(5, minmax(0, 1fr)); }
 
 .choice {
   display: grid;
@@ -27,8 +52,17 @@ p { color: var(--faint); font-size: 0.8rem; }
 
 .choice:hover:enabled { background: var(--tile-lit); }
 .choice:disabled { opacity: 0.45; }
-.choice[aria-pressed="true"] { background: var(--tile-lit); box-shadow: inset 0 0 0 2px var(--brass); }
+
+.choice[aria-pressed="true"] {
+  background: var(--tile-lit);
+  box-shadow: inset 0 0 0 2px var(--brass);
+}
+
 .choice svg { width: 100%; max-width: 7.5rem; height: auto; margin-bottom: 0.15rem; }
 .choice span { font-weight: 400; white-space: nowrap; }
 .choice small { color: var(--faint); font-size: 0.75rem; }
 .choice small.named { color: var(--brass); font-weight: 600; }
+
+@container (max-width: 30rem) {
+  .choice span { display: block; }
+}
