@@ -63,3 +63,11 @@ test "stamps that can't be read don't stop the page" {
   tab.click("Coast, 64 ft rails")
   expect stamped(tab) == ["Tresillo"]
 }
+
+test "each ticket writes out its own pattern" {
+  tab = open_tab("/")
+  for (name, notes, rests) in [("March", 2, 0), ("Gallop", 6, 0), ("Son clave", 5, 2)] {
+    expect tab.count(css("[aria-label='Hear {name}'] .head")) == notes
+    expect tab.count(css("[aria-label='Hear {name}'] .rest")) == rests
+  }
+}

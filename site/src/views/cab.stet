@@ -1,6 +1,6 @@
 // The driver's controls and gauges.
 import ../audio/speaker { Chime }
-import ../rules/speed { Notch, one_mph, top_notch }
+import ../rules/speed { one_mph, top_notch }
 import ../state/depot
 import ../state/driver
 import ../state/hands { Lever }

@@ -51,3 +51,15 @@ test "a click on the train takes that seat, which stays aboard when its car goes
   tab.click("Uncouple car 1, Boxcar")
   expect tab.attribute("Seat", "aria-valuetext") == "Engine, 40 ft from the front"
 }
+
+test "the rails and the playhead follow another track, and a downbeat that isn't the engine's" {
+  tab = open_tab("/?ride=quarry-20-boxcar")
+  tab.press("3")
+  wait(2200ms)
+
+  // The sound has got to 56.3 feet, less a frame or two. The downbeat was at 48, and a foot of the
+  // bar is 18 wide.
+  slide = (tab.attribute(css("#rails"), "transform") else "").replace("translate(", "")
+  expect 23.1 < (slide.cut(' ').0.to_float() else -1.0) < 24.4
+  expect 7.1 < (tab.attribute(css(".playhead"), "x")?.to_float() else -1.0) / 18.0 < 8.4
+}

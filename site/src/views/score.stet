@@ -1,6 +1,6 @@
 // The written bar. The staff has the named pattern, and the lanes under it have every axle's note.
 import icons { Icon }
-import ../rules/bar { Tick, ticks_per_bar }
+import ../rules/bar { ticks_per_bar }
 import ../rules/naming { Fit }
 import ../rules/seat
 import ../rules/train { Unit }

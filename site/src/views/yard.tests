@@ -51,3 +51,9 @@ test "dragging a car to another place changes the feel" {
   expect tab.texts(css(".coupled")) == ["Tanker", "Boxcar"]
   expect tab.texts(css("#feel")) == ["Straight"]
 }
+
+test "a car that's dragged past two others leaves them in order" {
+  tab = open_tab("/?ride=prairie-20-boxcar-ore-tanker")
+  tab.drag(css(".coupled", text: "Tanker"), css(".coupled", text: "Boxcar"))
+  expect tab.texts(css(".coupled")) == ["Tanker", "Boxcar", "Ore car"]
+}
