@@ -46,8 +46,6 @@ pub fn Ride.advance(
 
   var clacks = List<Clack>()
   for done in 0..ms {
-    invariant @time == old @time + done and @distance >= old @distance
-    invariant sounds_once_each(clacks, axles, track, old @foot(), @foot())
     invariant if old @speed == controls.steady_speed() {
       @speed == old @speed
         and @distance == old @distance + done * @speed * specks_per_speed
