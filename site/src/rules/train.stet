@@ -13,6 +13,13 @@ pub data Unit { number: Int, vehicle: Vehicle, front: Int }
 pub data Axle { offset: Size, unit: Int, vehicle: Vehicle }
 
 pub fn Train.units(self) -> List<Unit> {
+  claim result.size == @cars.size + 1
+  claim every number, unit in result {
+    unit.number == number
+      and unit.vehicle == @vehicle_at(number)
+      and unit.front == @front_of(number)
+  }
+
   var units: List<Unit> = [Unit { number: 0, vehicle: :engine, front: 0 }]
   var front = Vehicle.engine.length
   for index, car in @cars {
@@ -26,7 +33,16 @@ pub fn Train.units(self) -> List<Unit> {
 pub fn Train.length(self) -> Int { Vehicle.engine.length + @cars.sum(car => car.length) }
 
 // Every axle, from the nose to the tail.
-pub fn Train.axles(self) -> List<Axle> { @units().flat_map(unit => unit.axles()) }
+pub fn Train.axles(self) -> List<Axle> {
+  // Each is a real axle of its vehicle, none is listed twice, and none is left out.
+  claim every axle in result { @has_axle(axle) }
+  claim every i in 1..result.size { result[i - 1].offset < result[i].offset }
+  claim result.size == Vehicle.engine.axles.size + @cars.sum(car => car.axles.size)
+
+  claim every axle in result { 0 < axle.offset < @length() }
+
+  @units().flat_map(unit => unit.axles())
+}
 
 pub fn Unit.axles(self) -> List<Axle> {
   @vehicle.axles.map(place => Axle { offset: @front + place, unit: @number, vehicle: @vehicle })
@@ -59,4 +75,20 @@ pub fn Train.shunted(self, from: Size, to: Size) -> Train {
   car = cars.remove(from)
   cars.insert(to, car)
   Train { cars }
+}
+
+spec fn Train.vehicle_at(self, number: Int) -> Vehicle {
+  if 1 <= number <= @cars.size { @cars[number - 1] } else { :engine }
+}
+
+// A vehicle begins where all those that are ahead of it end.
+spec fn Train.front_of(self, number: Int) -> Int {
+  if not 1 <= number <= @cars.size + 1 { return 0 }
+  Vehicle.engine.length + @cars[..number - 1].sum(car => car.length)
+}
+
+spec fn Train.has_axle(self, axle: Axle) -> Bool {
+  0 <= axle.unit <= @cars.size
+    and axle.vehicle == @vehicle_at(axle.unit)
+    and any place in axle.vehicle.axles { axle.offset == @front_of(axle.unit) + place }
 }
