@@ -14,6 +14,7 @@ pub type Tick = Int where 0 <= it < ticks_per_bar
 // instead, it says how much of the bar has been played.
 pub fn Bar.foot_of(self, feet: Size) -> Int {
   claim 0 <= result < @track.rail
+  claim (feet - @downbeat - result) % @track.rail == 0
 
   (feet - @downbeat).floor_mod(@track.rail)
 }

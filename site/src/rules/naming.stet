@@ -12,24 +12,20 @@ pub const tolerance = ticks_per_bar / 32
 pub data Fit { pattern: Pattern, downbeat: Size, miss: Int }
 
 pub fn name_feel(train: Train, track: Track) -> Fit? {
+  // The name is chosen from all the stored patterns, by all the train's axles.
+  claim if result is some(fit) { is_true_fit(fit, patterns.stored, train.axles(), track) }
+  claim is_unbeaten(result, patterns.stored, train.axles(), track)
+
+  // Every axle is near a note of the named pattern, and every note has an axle near it.
+  claim if result is some(fit) { is_played_by(fit, train.axles(), track) }
+
   closest_fit(patterns.stored, train.axles(), track)
 }
 
 // In a tie, the axle that's nearer the nose wins, and then the earlier pattern.
 fn closest_fit(stored: [Pattern], axles: [Axle], track: Track) -> Fit? {
-  // The fit is a true one, and is near enough.
   claim if result is some(fit) { is_true_fit(fit, stored, axles, track) }
-
-  // Nothing is closer, and if there's no fit then everything is too far off.
-  claim every axle in axles {
-    every pattern in stored {
-      if result is some(fit) {
-        miss_of(pattern, axles, track, axle.offset) >= fit.miss
-      } else {
-        miss_of(pattern, axles, track, axle.offset) * 32 > ticks_per_bar
-      }
-    }
-  }
+  claim is_unbeaten(result, stored, axles, track)
 
   var best: Fit? = none
   for axle in axles {
@@ -45,10 +41,17 @@ fn closest_fit(stored: [Pattern], axles: [Axle], track: Track) -> Fit? {
 
 fn miss_to_beat(best: Fit?) -> Int { best?.miss else (tolerance + 1) }
 
-fn ticks_of(axles: [Axle], bar: Bar) -> List<Tick> { axles.map(axle => bar.tick_of(axle.offset)) }
+fn ticks_of(axles: [Axle], bar: Bar) -> List<Tick> {
+  claim result.size == axles.size
+  claim every index, axle in axles { result[index] == bar.tick_of(axle.offset) }
+
+  axles.map(axle => bar.tick_of(axle.offset))
+}
 
 // How far apart two rhythms are, which is the furthest that a note of either is from the other's.
 fn distance(clacks: [Tick], notes: [Tick]) -> Int {
+  claim result >= 0
+
   // A name never hides a stray clack, or promises a note that no axle plays.
   claim every reach in 0..ticks_per_bar {
     (result <= reach) == (are_near(clacks, notes, reach) and are_near(notes, clacks, reach))
@@ -94,9 +97,29 @@ fn miss_of(pattern: Pattern, axles: [Axle], track: Track, downbeat: Size) -> Int
   distance(ticks_of(axles, Bar { track, downbeat }), pattern.notes)
 }
 
+// Whether the fit is a true one, and is near enough.
 spec fn is_true_fit(fit: Fit, stored: [Pattern], axles: [Axle], track: Track) -> Bool {
   stored.has(fit.pattern)
     and (any axle in axles { axle.offset == fit.downbeat })
     and fit.miss == miss_of(fit.pattern, axles, track, fit.downbeat)
     and fit.miss * 32 <= ticks_per_bar
+}
+
+// Whether nothing is closer than the fit, or if there's no fit, whether everything is too far off.
+spec fn is_unbeaten(best: Fit?, stored: [Pattern], axles: [Axle], track: Track) -> Bool {
+  every axle in axles {
+    every pattern in stored {
+      if best is some(fit) {
+        miss_of(pattern, axles, track, axle.offset) >= fit.miss
+      } else {
+        miss_of(pattern, axles, track, axle.offset) * 32 > ticks_per_bar
+      }
+    }
+  }
+}
+
+spec fn is_played_by(fit: Fit, axles: [Axle], track: Track) -> Bool {
+  clacks = ticks_of(axles, Bar { track, downbeat: fit.downbeat })
+  reach = ticks_per_bar / 32
+  are_near(clacks, fit.pattern.notes, reach) and are_near(fit.pattern.notes, clacks, reach)
 }

@@ -34,6 +34,12 @@ test "each car shows the feel that it would bring" {
     == ["Straight", "Shuffle", "Gallop", "Waltz", "Heartbeat", "Shuffle", "Heartbeat", "no name"]
 }
 
+test "a full train is named by a pattern of many notes" {
+  tab = open_tab("/?ride=summit-200-diner-coach-hopper-ore-logs")
+  expect tab.texts(css("#feel, .tracks [aria-pressed=true] small")) == ["Gallop", "Gallop"]
+  expect tab.count(css(".score .head")) == 9 and tab.count(css(".lane circle")) == 20
+}
+
 test "a full train takes no more cars until one is uncoupled" {
   tab = open_tab("/")
   for _ in 0..4 { tab.click("Couple Diner") }
