@@ -1,6 +1,8 @@
 import widgets/toasts
+import ./audio/playing
 import ./audio/speaker { Speaker }
 import ./audio/web_speaker { WebSpeaker }
+import ./rules/ride
 import ./state/keys
 import ./views/book { Book }
 import ./views/cab { Cab }
@@ -9,6 +11,10 @@ import ./views/score { Score }
 import ./views/yard { Yard }
 
 with Speaker = WebSpeaker {}
+
+// No handler or task makes a clack of its own, or moves the train without sounding its clacks.
+claim never uses Speaker.play except [playing.play_stretch]
+claim never uses ride.Ride.advance except [playing.play_stretch]
 
 view Page() {
   // A finger is allowed to start sound only as it lifts.

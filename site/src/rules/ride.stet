@@ -82,7 +82,13 @@ fn Ride.clacks_here(self, axles: [Axle], track: Track) -> List<Clack> {
 }
 
 // Whether these are just the clacks that are due as the nose moves from one foot to another.
-spec fn sounds_once_each(clacks: [Clack], axles: [Axle], track: Track, from: Int, to: Int) -> Bool {
+pub spec fn sounds_once_each(
+  clacks: [Clack],
+  axles: [Axle],
+  track: Track,
+  from: Int,
+  to: Int,
+) -> Bool {
   (every clack in clacks { clack.axle < axles.size }) and every index, axle in axles {
     every place: Int {
       times_sounded(clacks, index, place)
@@ -97,7 +103,7 @@ spec fn times_sounded(clacks: [Clack], axle: Int, joint: Int) -> Int {
 
 // Whether the clack comes in the millisecond in which its axle gets to its joint, for a train that
 // keeps the speed that it had at `start`.
-spec fn is_on_time(clack: Clack, axles: [Axle], start: Ride) -> Bool {
+pub spec fn is_on_time(clack: Clack, axles: [Axle], start: Ride) -> Bool {
   if clack.axle >= axles.size { return false }
   way = (clack.joint + axles[clack.axle].offset) * specks_per_foot - start.distance
   pace = start.speed * specks_per_speed

@@ -1,8 +1,8 @@
 // Runs the ride against the clock.
-import ../audio/speaker { Hit, Speaker }
+import ../audio/playing
+import ../audio/speaker { Speaker }
 import ../audio/timing
 import ../rules/ride { Clack, Ride, specks_per_foot }
-import ../rules/seat
 import ../rules/speed { Controls, Notch }
 import ./depot
 import ./hands
@@ -72,11 +72,7 @@ fn catch_up() {
   now = read_clock()
   step = min(now - @clock_ms, longest_step_ms)
   @clock_ms = now
-  clacks = @journey.advance(step, @controls, depot.axles, depot.chosen.track)
-  if not clacks.is_empty() {
-    Speaker.play(clacks.map(clack => heard_from_seat(clack)), @journey.time)
-  }
-
+  clacks = playing.play_stretch(edit @journey, step, @controls, depot.chosen)
   update_pictures(clacks)
 }
 
@@ -92,14 +88,4 @@ fn update_pictures(clacks: [Clack]) {
   // This overstates the lag while the train gathers speed, and it mustn't seem to roll backward.
   lag_feet = now.feet_a_second() * timing.seconds(timing.lag_ms)
   @travel = max(@travel, F64(now.distance) / F64(specks_per_foot) - lag_feet)
-}
-
-fn heard_from_seat(clack: Clack) -> Hit {
-  axle = depot.axles[clack.axle]
-  Hit {
-    vehicle: axle.vehicle,
-    time: clack.time,
-    volume: seat.volume(depot.chosen.seat, axle.offset),
-    pan: seat.pan(depot.chosen.seat, axle.offset),
-  }
 }

@@ -1,5 +1,6 @@
 import test_tabs { open_tab, wait }
 import ../audio/listener { Listener }
+import ../audio/speaker { Hit }
 
 with test_tabs, Speaker = Listener {}
 
@@ -84,4 +85,57 @@ test "changing the train or the track makes no clack, and the next ones follow t
   // By 81 feet, it has clacked at 56, 64, 72 and 76.
   wait(800ms)
   expect heard()[4..].map(hit => hit.vehicle) == [:ore, :engine, :engine, :ore]
+}
+
+test "two axles that land together both sound" {
+  tab = open_tab("/?ride=quarry-8-boxcar")
+  tab.press("1")
+
+  // The axles at 8 and 72 feet are just two rails apart.
+  wait(1s)
+  expect heard() == [
+    Hit { vehicle: :engine, time: 848, volume: 1.0, pan: 0.0 },
+    Hit { vehicle: :boxcar, time: 848, volume: 0.3333, pan: 0.5 },
+  ]
+}
+
+// An axle that's `offset` feet back meets a joint when the nose has gone this many feet.
+data Crossing { foot: Int, offset: Int }
+
+fn crossings_of_five_diners(rail: Int, feet: Int) -> List<Crossing> {
+  var offsets: List<Int> = [8, 32], crossings = List<Crossing>()
+  for front in 40..300 by 52 {
+    offsets.extend([8, 12, 16, 36, 40, 44].map(place => front + place))
+  }
+
+  for foot in 1..=feet {
+    for offset in offsets {
+      if (foot - offset) % rail == 0 { crossings.push(Crossing { foot, offset }) }
+    }
+  }
+
+  crossings
+}
+
+test "at full speed every axle of the longest train is heard, however many a frame brings" {
+  set_time_limit(120s)
+  (track, rail, frames) = each(("quarry", 32, 60), ("forest", 36, 11), ("summit", 72, 25))
+  tab = open_tab("/?ride={track}-0-diner-diner-diner-diner-diner")
+  tab.set_frame_rate(frames)
+  tab.press("8")
+
+  // It reaches 93.87 feet a second at 126 feet, and by now has gone 344, less a frame or two.
+  wait(5s)
+  hits = heard()
+  due = crossings_of_five_diners(rail, 344)
+  expect crossings_of_five_diners(rail, 326).size <= hits.size <= due.size
+
+  steady = crossings_of_five_diners(rail, 126).size
+  for i, hit in hits {
+    expect hit.vehicle == if due[i].offset < 40 { :engine } else { :diner }
+    expect hit.volume.is_near(32.0 / F64(32 + due[i].offset), 0.0001)
+    if i < steady { continue }
+    ms = F64(due[i].foot - due[steady].foot) / 0.0938667
+    expect (F64(hit.time - hits[steady].time) - ms).abs() < 1.0
+  }
 }

@@ -1,0 +1,72 @@
+// Plays a stretch of the ride through the speaker. It has no vars, so its claims can follow each
+// clack all the way to the port.
+import ../rules/ride { Clack, Ride }
+import ../rules/seat
+import ../rules/setup { Setup }
+import ../rules/speed { Controls }
+import ../rules/train { Axle }
+import ./speaker { Hit, Speaker }
+
+// Lets time pass, sounds the clacks that it brings, and returns them for the pictures.
+pub fn play_stretch(
+  edit journey: Ride,
+  ms: Size,
+  controls: Controls,
+  chosen: Setup,
+) -> List<Clack> {
+  // The clacks are the chosen train's on the chosen track.
+  claim ride.sounds_once_each(
+    result,
+    chosen.train.axles(),
+    chosen.track,
+    old journey.foot(),
+    journey.foot(),
+  )
+  claim if old journey.speed == controls.steady_speed() {
+    journey.speed == old journey.speed
+      and every clack in result { ride.is_on_time(clack, chosen.train.axles(), old journey) }
+  }
+
+  claim journey.time == old journey.time + ms
+
+  // The speaker is given them all, once, and nothing else.
+  claim Speaker.play.calls.size == Int(not result.is_empty())
+  claim every call in Speaker.play.calls {
+    call.args.now == journey.time
+      and are_heard_as(call.args.hits, result, chosen.train.axles(), chosen.seat)
+  }
+
+  // Wherever the seat is, no clack is too faint to hear or louder than full volume.
+  claim before Speaker.play(hits, _) {
+    every hit in hits { 0.08 <= hit.volume <= 1.0 }
+  }
+
+  axles = chosen.train.axles()
+  clacks = journey.advance(ms, controls, axles, chosen.track)
+  if not clacks.is_empty() {
+    hits = clacks.map(clack => heard_from(chosen.seat, axles[clack.axle], clack.time))
+    Speaker.play(hits, journey.time)
+  }
+
+  clacks
+}
+
+fn heard_from(place: Size, axle: Axle, time: Int) -> Hit {
+  Hit {
+    vehicle: axle.vehicle,
+    time,
+    volume: seat.volume(place, axle.offset),
+    pan: seat.pan(place, axle.offset),
+  }
+}
+
+// Whether there's one hit for each clack, with its time and its own axle's tone, volume and side.
+spec fn are_heard_as(hits: [Hit], clacks: [Clack], axles: [Axle], place: Size) -> Bool {
+  hits.size == clacks.size and every index, clack in clacks {
+    clack.axle < axles.size
+      and hits[index].time == clack.time
+      and hits[index].vehicle == axles[clack.axle].vehicle
+      and identical(hits[index].volume, seat.volume(place, axles[clack.axle].offset))
+      and identical(hits[index].pan, seat.pan(place, axles[clack.axle].offset))
+  }
+}
