@@ -1,0 +1,92 @@
+// Runs in the tab before the page does. It takes over the clocks, so that a run is the same on any
+// machine, and gives the page an audio context that records in place of playing. The nodes, and
+// the sound that they make, are Chromium's own.
+globalThis.studio = (() => {
+  const sampleRate = 44_100
+  const recordedSeconds = 10
+
+  let pageMs = 0
+  let audioMs = 0
+  let isAudioRunning = false
+  let context = null
+  let lastFrameId = 0
+  const frameCallbacks = new Map()
+  const starts = []
+  const outputs = new Map()
+
+  performance.now = () => pageMs
+  window.cancelAnimationFrame = (id) => frameCallbacks.delete(id)
+  window.requestAnimationFrame = (callback) => {
+    frameCallbacks.set(++lastFrameId, callback)
+    return lastFrameId
+  }
+
+  window.AudioContext = class extends OfflineAudioContext {
+    constructor() {
+      super(2, recordedSeconds * sampleRate, sampleRate)
+      context = this
+    }
+
+    get state() { return isAudioRunning ? "running" : "suspended" }
+    get currentTime() { return audioMs / 1000 }
+    async resume() { isAudioRunning = true }
+  }
+
+  const { connect } = AudioNode.prototype
+  AudioNode.prototype.connect = function (target, ...rest) {
+    outputs.set(this, [...(outputs.get(this) ?? []), target])
+    return connect.call(this, target, ...rest)
+  }
+
+  // A sound that's booked for the past starts at once, as it would on a real clock.
+  const { start } = AudioBufferSourceNode.prototype
+  AudioBufferSourceNode.prototype.start = function (when = 0, ...rest) {
+    const time = Math.max(when, context.currentTime)
+    starts.push({ source: this, time })
+    return start.call(this, time, ...rest)
+  }
+
+  // The gain and the pan along each way from this node to the loudspeakers.
+  function routes(node, gain = 1, pan = 0) {
+    if (node === context.destination) return [{ gain, pan }]
+    return (outputs.get(node) ?? []).flatMap((next) =>
+      routes(next, gain * (node.gain?.value ?? 1), node.pan?.value ?? pan))
+  }
+
+  // Lets the page finish what an event or a frame began.
+  const settle = () => scheduler.postTask(() => {}, { priority: "background" })
+
+  async function frame(ms) {
+    pageMs += ms
+    if (isAudioRunning) audioMs += ms
+    const due = [...frameCallbacks.values()]
+    frameCallbacks.clear()
+    for (const callback of due) callback(pageMs)
+    await settle()
+  }
+
+  async function key(type, code) {
+    const event = new KeyboardEvent(type, { code, key: code.at(-1), bubbles: true })
+    document.querySelector("main").dispatchEvent(event)
+    await settle()
+  }
+
+  return {
+    async ready() { while (!document.querySelector("main")) await frame(0) },
+    keyDown: (code) => key("keydown", code),
+    keyUp: (code) => key("keyup", code),
+
+    // Lets time pass, with a frame every `frameMs`.
+    async wait(ms, frameMs = 20) {
+      for (let left = ms; left > 0; left -= frameMs) await frame(Math.min(left, frameMs))
+    },
+
+    // Each sample that reaches the loudspeakers, in the order of booking. Their voices are
+    // numbered in the order in which they're first used.
+    sounds() {
+      const voices = [...new Set(starts.map(({ source }) => source.buffer))]
+      return starts.flatMap(({ source, time }) =>
+        routes(source).map((route) => ({ time, voice: voices.indexOf(source.buffer), ...route })))
+    },
+  }
+})()
