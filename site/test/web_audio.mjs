@@ -70,4 +70,24 @@ await withSite(process.env.SITE, preload, async (visit) => {
       }
     })
   }
+
+  for (const stallMs of [120, 149, 1000]) {
+    await test(`stalls of ${stallMs} ms neither drop clacks nor bunch them`, async () => {
+      const sounds = await visit(busy.address, async (stallMs) => {
+        await studio.keyDown("Digit8")
+        await studio.wait(3000)
+        for (let stalls = 0; stalls < 10; stalls++) await studio.wait(stallMs, stallMs)
+        return studio.sounds()
+      }, stallMs)
+
+      // The train rides for a tenth of a second in each stall.
+      const due = crossings(busy, 4)
+      assert.equal(sounds.length, due.length)
+      for (let i = 1; i < due.length; i++) {
+        const gap = sounds[i].time - sounds[i - 1].time
+        const dueGap = due[i].time - due[i - 1].time
+        assert.ok(gap > dueGap - 0.001, `clack ${i} comes after ${gap} s, and not ${dueGap}`)
+      }
+    })
+  }
 })

@@ -40,7 +40,8 @@ fn book(hits: [Hit], now: Int) {
   // What was booked on a stopped clock would all sound together when it started.
   if not rig.is_running() { return }
 
-  offset = timing.clock_offset(@clock_offset, now, rig.context.current_time)
+  first = hits.min_by(hit => hit.time) else return
+  offset = timing.clock_offset(@clock_offset, first.time, now, rig.context.current_time)
   @clock_offset = offset
   for hit in hits {
     when = max(0.0, offset + timing.seconds(hit.time))

@@ -43,6 +43,7 @@ pub fn Ride.advance(
   }
 
   claim @time == old @time + ms and @distance >= old @distance
+  claim every clack in result { old @time < clack.time <= @time }
 
   var clacks = List<Clack>()
   for done in 0..ms {
