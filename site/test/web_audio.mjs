@@ -22,6 +22,7 @@ const busy = {
 }
 
 const lagSeconds = 0.1
+const silence = 0.001
 
 // At full throttle, the train gains 24 miles an hour each second until it's doing 64.
 const pull = (24 * 5280) / 3600
@@ -90,4 +91,98 @@ await withSite(process.env.SITE, preload, async (visit) => {
       }
     })
   }
+
+  await test("an audio clock that's read coarsely doesn't shake the beat", async () => {
+    const sounds = await visit(busy.address, async () => {
+      studio.coarsenAudioClock(23)
+      await studio.keyDown("Digit8")
+      await studio.wait(4000)
+      return studio.sounds()
+    })
+
+    const due = crossings(busy, 4)
+    assert.equal(sounds.length, due.length)
+    for (const [i, { time }] of sounds.entries()) {
+      assertNear(time - sounds[0].time, due[i].time - due[0].time, 0.001, `clack ${i}'s time`)
+    }
+  })
+
+  await test("clacks aren't saved up while the sound is stopped, and a key restarts it", async () => {
+    const sounds = await visit(busy.address, async () => {
+      await studio.keyDown("Digit8")
+      await studio.wait(1000)
+      studio.interruptAudio()
+      await studio.wait(2000)
+      await studio.keyDown("Digit8")
+      await studio.wait(1000)
+      return studio.sounds()
+    })
+
+    const due = crossings(busy, 4).filter(({ time }) => time <= 1 || time > 3)
+    assert.equal(sounds.length, due.length)
+    assertNear(sounds.at(-1).time, due.at(-1).time - 2 + lagSeconds, 0.001, "the last clack's time")
+  })
+
+  await test("the sound has a strike at each clack, louder if it's nearer, and no other", async () => {
+    // The seat is over the first of the engine's two axles.
+    const due = crossings({ rail: 48, axles: [{ offset: 8 }, { offset: 32 }] }, 3)
+    const heard = await visit("/?ride=prairie-8", async (times) => {
+      await studio.keyDown("Digit8")
+      await studio.wait(3000)
+      const tape = await studio.record()
+      return times.map((time, i) => ({
+        before: tape.peak(i === 0 ? 0 : times[i - 1] + 0.21, time),
+        strike: tape.peak(time, time + 0.02),
+      }))
+    }, due.map(({ time }) => time + lagSeconds))
+
+    assert.equal(heard.length, 7)
+    for (const [i, { before, strike }] of heard.entries()) {
+      assert.ok(before < silence && strike > 0.1, `clack ${i} rises from ${before} to ${strike}`)
+      if (i % 2 === 1) assert.ok(strike < 0.8 * heard[i - 1].strike, `clack ${i} is too loud`)
+    }
+  })
+
+  const chimes = { KeyA: 311.1, KeyS: 370, KeyD: 415.3, KeyF: 493.9, KeyG: 622.3 }
+  for (const code of [...Object.keys(chimes), "KeyH"]) {
+    await test(`${code} sounds its own pitches, until it's let go`, async () => {
+      const heard = await visit("/", async (code, pitches) => {
+        await studio.keyDown(code)
+        await studio.wait(1000)
+        await studio.keyUp(code)
+        const tape = await studio.record()
+
+        // A chime's reeds beat, so it's faint at some moments.
+        const isHeard = (hertz) =>
+          [0.5, 0.6, 0.7, 0.8].some((from) => tape.strength(hertz, from, from + 0.2) > 0.03)
+        return { pitches: pitches.filter(isHeard), after: tape.peak(1.5, 10) }
+      }, code, Object.values(chimes))
+
+      assert.deepEqual(heard.pitches, code === "KeyH" ? Object.values(chimes) : [chimes[code]])
+      assert.ok(heard.after < silence)
+    })
+  }
+
+  await test("the brake hisses as it's pressed", async () => {
+    const peaks = await visit("/", async () => {
+      await studio.keyDown("Digit0")
+      await studio.wait(500)
+      await studio.keyDown("KeyB")
+      const tape = await studio.record()
+      return [tape.peak(0, 0.5), tape.peak(0.5, 0.55), tape.peak(1.1, 10)]
+    })
+
+    assert.ok(peaks[0] < silence && peaks[1] > 0.05 && peaks[2] < silence, `${peaks}`)
+  })
+
+  await test("a busy train at full speed doesn't clip, with the horn over it", async () => {
+    const peak = await visit(busy.address, async () => {
+      await studio.keyDown("Digit8")
+      await studio.keyDown("KeyH")
+      await studio.wait(4000)
+      return (await studio.record()).peak(0, 5)
+    })
+
+    assert.ok(0.5 < peak && peak < 1, `the peak is ${peak}`)
+  })
 })

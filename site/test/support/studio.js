@@ -7,6 +7,7 @@ globalThis.studio = (() => {
 
   let pageMs = 0
   let audioMs = 0
+  let audioStepMs = 1
   let isAudioRunning = false
   let context = null
   let lastFrameId = 0
@@ -28,7 +29,7 @@ globalThis.studio = (() => {
     }
 
     get state() { return isAudioRunning ? "running" : "suspended" }
-    get currentTime() { return audioMs / 1000 }
+    get currentTime() { return (audioMs - (audioMs % audioStepMs)) / 1000 }
     async resume() { isAudioRunning = true }
   }
 
@@ -41,7 +42,7 @@ globalThis.studio = (() => {
   // A sound that's booked for the past starts at once, as it would on a real clock.
   const { start } = AudioBufferSourceNode.prototype
   AudioBufferSourceNode.prototype.start = function (when = 0, ...rest) {
-    const time = Math.max(when, context.currentTime)
+    const time = Math.max(when, audioMs / 1000)
     starts.push({ source: this, time })
     return start.call(this, time, ...rest)
   }
@@ -76,6 +77,12 @@ globalThis.studio = (() => {
     keyDown: (code) => key("keydown", code),
     keyUp: (code) => key("keyup", code),
 
+    // Has the audio clock read in steps, as a real one does.
+    coarsenAudioClock(stepMs) { audioStepMs = stepMs },
+
+    // Stops the audio clock until the page resumes it, as a phone call would.
+    interruptAudio() { isAudioRunning = false },
+
     // Lets time pass, with a frame every `frameMs`.
     async wait(ms, frameMs = 20) {
       for (let left = ms; left > 0; left -= frameMs) await frame(Math.min(left, frameMs))
@@ -87,6 +94,26 @@ globalThis.studio = (() => {
       const voices = [...new Set(starts.map(({ source }) => source.buffer))]
       return starts.flatMap(({ source, time }) =>
         routes(source).map((route) => ({ time, voice: voices.indexOf(source.buffer), ...route })))
+    },
+
+    // Renders all that was played. The result measures the sound between two times, in seconds.
+    async record() {
+      const tape = await context.startRendering()
+      const stretch = (channel, from, to) =>
+        tape.getChannelData(channel).subarray(from * sampleRate, to * sampleRate)
+      const highest = (samples) => samples.reduce((top, it) => Math.max(top, Math.abs(it)), 0)
+
+      return {
+        peak: (from, to) => Math.max(highest(stretch(0, from, to)), highest(stretch(1, from, to))),
+
+        // The amplitude at one pitch.
+        strength(hertz, from, to) {
+          const samples = stretch(0, from, to)
+          const turn = (2 * Math.PI * hertz) / sampleRate
+          const along = (wave) => samples.reduce((sum, it, i) => sum + it * wave(turn * i), 0)
+          return (2 * Math.hypot(along(Math.sin), along(Math.cos))) / samples.length
+        },
+      }
     },
   }
 })()
