@@ -1,6 +1,10 @@
 import test_tabs { BrowserTab, css, open_tab }
 import ../audio/listener { Listener }
 import ../audio/speaker { Speaker }
+import ../rules/link
+import ../rules/setup { Setup }
+import ../rules/track { Track }
+import ../rules/train { Train }
 
 with test_tabs, Speaker = Listener {}
 
@@ -56,4 +60,32 @@ test "a bar that has no name is still written out" {
   tab.click("Summit, 72 ft rails")
   expect tab.texts(css("#fit")) == ["Too far from every stored pattern"]
   for x in [0, 192, 320, 512] { expect tab.count(css(".score .head[cx='{x}']")) == 1 }
+}
+
+test "any setup's bar is named and written out, with all its axles" (
+  train: Train,
+  track: Track,
+  feet: u16,
+) {
+  set_time_limit(5m)
+  place = Int(feet) % (train.length() + 1)
+  tab = open_tab("/?ride={link.write(Setup(train, track, place))}")
+  named = naming.name_feel(train, track)
+  expect tab.texts(css("#feel")) == [named?.pattern.feel.label else "No name"]
+
+  offsets = train.axles().map(axle => Int(axle.offset))
+  downbeat = named?.downbeat else 8
+  ticks = offsets.map(offset => (offset - downbeat).floor_mod(track.rail) * 576 / track.rail)
+  expect tab.count(css(".lane circle")) == offsets.size
+  expect dots(tab, "cx", offsets) == ticks.map(tick => "{tick}")
+  for i, radius in dots(tab, "r", offsets) {
+    volume = 32.0 / F64(32 + (offsets[i] - place).abs())
+    expect (radius.to_float() else 0.0).is_near(15.0 * volume.sqrt(), 0.06)
+  }
+
+  heads = if named is some(fit) { fit.pattern.notes.map(note => Int(note)) } else { ticks }
+  expect tab.count(css(".score .head")) == heads.size
+  for x in heads {
+    expect tab.count(css(".score .head[cx='{x}']")) == heads.count(it => it == x)
+  }
 }
