@@ -10,15 +10,34 @@ pub type Setup { pub readonly train: Train, pub readonly track: Track, pub reado
 pub fn Setup.new(train: Train, track: Track, seat: Int) -> Setup {
   claim result.train == train and result.track == track
   claim if 0 <= seat <= train.length() { result.seat == seat }
+  claim if seat < 0 { result.seat == 0 }
+  claim if seat > train.length() { result.seat == train.length() }
 
   Setup { train, track, seat: seat.clamp(0, train.length()) }
 }
 
 pub const opening = Setup(Train { cars: [:boxcar] }, :prairie, 20)
 
-pub fn Setup.with_train(self, train: Train) -> Setup { Setup(train, @track, @seat) }
-pub fn Setup.with_track(self, track: Track) -> Setup { Setup(@train, track, @seat) }
-pub fn Setup.with_seat(self, seat: Int) -> Setup { Setup(@train, @track, seat) }
+// The seat keeps its distance from the front, unless the train gets too short for it.
+pub fn Setup.with_train(self, train: Train) -> Setup {
+  claim result.train == train and result.track == @track
+  claim result.seat == min(@seat, train.length())
+
+  Setup(train, @track, @seat)
+}
+
+pub fn Setup.with_track(self, track: Track) -> Setup {
+  claim result.train == @train and result.track == track and result.seat == @seat
+
+  Setup(@train, track, @seat)
+}
+
+pub fn Setup.with_seat(self, seat: Int) -> Setup {
+  claim result.train == @train and result.track == @track
+  claim if 0 <= seat <= @train.length() { result.seat == seat }
+
+  Setup(@train, @track, seat)
+}
 
 pub fn Setup.seated_unit(self) -> Unit {
   @train.units().last_where(unit => unit.front <= @seat) else panic("the engine starts at 0")

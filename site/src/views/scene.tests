@@ -40,6 +40,13 @@ test "moving the seat moves the accent, and leaves the feel" {
   expect volumes == [0.3333, 1.0, 0.4444, 0.5714]
 }
 
+test "the seat goes to the tail of the longest train, and stays there on another track" {
+  tab = open_tab("/?ride=summit-0-diner-diner-diner-diner-diner")
+  tab.type("Seat", "300")
+  tab.click("Quarry, 32 ft rails")
+  expect tab.attribute("Seat", "aria-valuetext") == "Diner, 300 ft from the front"
+}
+
 test "a click on the train takes that seat, which stays aboard when its car goes" {
   tab = open_tab("/")
   tab.point_at("Seat", 8.0 + 60.0 * 7.0, 100.0)
