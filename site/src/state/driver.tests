@@ -139,3 +139,24 @@ test "at full speed every axle of the longest train is heard, however many a fra
     expect (F64(hit.time - hits[steady].time) - ms).abs() < 1.0
   }
 }
+
+test "a hidden tab keeps the tempo" {
+  tab = open_tab("/")
+  tab.press("8")
+  tab.hide()
+
+  // The nose has gone 813 feet, less a step of the timer. The 67th clack is at 800, and the next
+  // at 816.
+  wait(10s)
+  expect heard().size == 67
+}
+
+test "time spent standing gives the train no head start" {
+  tab = open_tab("/")
+  wait(5s)
+  tab.press("1")
+  wait(840ms)
+  expect heard().is_empty()
+  wait(40ms)
+  expect heard().size == 1
+}

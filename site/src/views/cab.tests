@@ -19,6 +19,15 @@ test "the throttle sets the speed, and the rail's length turns that into a tempo
   expect gauges(tab) == ["24", "66"]
 }
 
+test "each notch is worth eight miles an hour" {
+  tab = open_tab("/")
+  for i, tempo in [15, 29, 44, 59, 73, 88, 103, 117] {
+    tab.press("{i + 1}")
+    wait(500ms)
+    expect gauges(tab) == ["{8 * (i + 1)}", "{tempo}"]
+  }
+}
+
 test "another speed changes the tempo, and nothing in the written bar" {
   tab = open_tab("/")
   tab.press("3")
