@@ -10,6 +10,11 @@ test "a clack is one strike that dies away, and never clips" {
   for i in 1..stretches.size { expect stretches[i] < stretches[i - 1] }
 }
 
+test "each kind of vehicle has its own tone" {
+  clacks = Vehicle.all.map(vehicle => clack(vehicle))
+  for i, samples in clacks { expect not clacks[..i].has(samples) }
+}
+
 test "the brake's hiss never clips, and has died away by its end" {
   samples = hiss()
   expect samples.all(sample => -1.0 <= sample <= 1.0)

@@ -27,6 +27,14 @@ test "letting go of the whole horn leaves a chime that a finger still holds" {
   expect chimes_heard().is_empty()
 }
 
+test "a finger starts the sound as it lifts, which is when a browser allows that" {
+  tab = open_tab("/")
+  tab.finger_down("Horn", 10.0, 10.0)
+  tries = Speaker.wake.calls.size
+  tab.finger_up()
+  expect Speaker.wake.calls.size > tries
+}
+
 test "the horn doesn't stick when its key's release would be missed" {
   tab = open_tab("/")
   tab.key_down("h")

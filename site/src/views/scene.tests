@@ -29,6 +29,13 @@ test "a wheel and its dot light up as the joint and the playhead reach them" {
   expect tab.count(css(".spark, .lane .lit")) == 0
 }
 
+test "axles that land together light up together" {
+  tab = open_tab("/?ride=quarry-20-boxcar")
+  tab.press("1")
+  wait(1s)
+  expect tab.count(css(".spark")) == 2 and tab.count(css("#note-8.lit, #note-72.lit")) == 2
+}
+
 test "moving the seat moves the accent, and leaves the feel" {
   tab = open_tab("/")
   tab.type("Seat", "72")

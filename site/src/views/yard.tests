@@ -34,6 +34,11 @@ test "each car shows the feel that it would bring" {
     == ["Straight", "Shuffle", "Gallop", "Waltz", "Heartbeat", "Shuffle", "Heartbeat", "no name"]
 }
 
+test "a car's forecast counts the cars ahead of it, and the track" {
+  tab = open_tab("/?ride=coast-20-boxcar-boxcar")
+  expect tab.texts(css("[aria-label='Couple Ore car'] small")) == ["Son clave"]
+}
+
 test "a full train is named by a pattern of many notes" {
   tab = open_tab("/?ride=summit-200-diner-coach-hopper-ore-logs")
   expect tab.texts(css("#feel, .tracks [aria-pressed=true] small")) == ["Gallop", "Gallop"]

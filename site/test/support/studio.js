@@ -88,12 +88,13 @@ globalThis.studio = (() => {
       for (let left = ms; left > 0; left -= frameMs) await frame(Math.min(left, frameMs))
     },
 
-    // Each sample that reaches the loudspeakers, in the order of booking. Their voices are
+    // Each sound that reaches the loudspeakers, in the order of booking. Their voices are
     // numbered in the order in which they're first used.
     sounds() {
-      const voices = [...new Set(starts.map(({ source }) => source.buffer))]
-      return starts.flatMap(({ source, time }) =>
-        routes(source).map((route) => ({ time, voice: voices.indexOf(source.buffer), ...route })))
+      const tones = starts.map(({ source }) => source.buffer.getChannelData(0).slice(0, 50).join())
+      const voices = [...new Set(tones)]
+      return starts.flatMap(({ source, time }, i) =>
+        routes(source).map((route) => ({ time, voice: voices.indexOf(tones[i]), ...route })))
     },
 
     // Renders all that was played. The result measures the sound between two times, in seconds.
