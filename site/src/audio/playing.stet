@@ -23,7 +23,7 @@ pub fn play_stretch(
     journey.foot(),
   )
   claim if old journey.speed == controls.steady_speed() {
-    journey.speed == old journey.speed
+    ride.has_kept_pace(old journey, journey)
       and every clack in result { ride.is_on_time(clack, chosen.train.axles(), old journey) }
   }
 

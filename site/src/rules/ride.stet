@@ -39,7 +39,7 @@ pub fn Ride.advance(
   // At a steady speed, a clack's time is its distance divided by that speed. Which clacks there are
   // depends only on distance, so another speed stretches the same rhythm.
   claim if old @speed == controls.steady_speed() {
-    @speed == old @speed and every clack in result { is_on_time(clack, axles, old self) }
+    has_kept_pace(old self, self) and every clack in result { is_on_time(clack, axles, old self) }
   }
 
   claim @time == old @time + ms and @distance >= old @distance
@@ -100,6 +100,12 @@ pub spec fn sounds_once_each(
 
 spec fn times_sounded(clacks: [Clack], axle: Int, joint: Int) -> Int {
   clacks.count(clack => clack.axle == axle and clack.joint == joint)
+}
+
+// Whether the train has kept its speed, and gone just as far as that speed takes it.
+pub spec fn has_kept_pace(start: Ride, end: Ride) -> Bool {
+  end.speed == start.speed
+    and end.distance - start.distance == (end.time - start.time) * start.speed * specks_per_speed
 }
 
 // Whether the clack comes in the millisecond in which its axle gets to its joint, for a train that
