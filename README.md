@@ -18,15 +18,30 @@ It's written in Stet, whose pages are experimental. It has been tried only in Ch
 
 ## The rules
 
-**Each axle sounds exactly once for each joint that it crosses.** It's proved that any stretch of a ride gives one clack for each axle and each joint that it reached, and no others, whatever the throttle and brake are doing. Placing the axles along the train, and passing the clacks to the speaker, are only tested.
+**Each axle sounds exactly once for each joint that it crosses.**
 
-**Distances are whole units, and another steady speed alters only the tempo.** Cars, axles, rails and the seat are in whole feet, and the train's progress is a whole number of far smaller units. It's proved that which clacks sound depends only on the distance covered, and that at a steady speed each one's time is its distance divided by that speed, rounded up to a millisecond. The gauges are only tested.
+- *Proved:* A train lists each of its vehicles' axles once, in its right place. Any stretch of a ride gives one clack for each axle and each joint that it reached, and no others, whatever the throttle and brake are doing. The speaker is handed each of those clacks once, and no other code can hand it any.
+- *Only tested:* That the page joins its stretches end to end, with the train and track that you chose, and that the speaker books each clack with Web Audio.
+- *One exception:* While the browser has the sound stopped, or hasn't yet started it, the train rides on in silence.
 
-**The named feel is the closest stored pattern, or none if all are too far off.** One rail is one bar, and any axle may be its downbeat. A pattern's miss is the furthest that a clack is from its nearest note, or a note from its nearest clack. More than a thirty-second of the bar is too far. It's proved that the miss is measured that way, that no stored pattern at any axle's downbeat is closer than the named one, and that there's no name just when all are too far off. Reading the patterns from their text, breaking ties and drawing the bar are only tested.
+**Distances are whole units, and another steady speed alters only the tempo.** Cars, axles, rails and the seat are in whole feet, and the train's progress is a whole number of far smaller units.
 
-**Nearer axles are louder.** It's proved that within 300 feet of the seat, a nearer axle gets a higher volume than a further one, and none is silenced. That no train is longer, and that each clack is given its own axle's volume, are only tested. Each kind of vehicle has its own tone too.
+- *Proved:* Which clacks sound depends only on the distance covered. At a steady speed the train covers its speed times the time, and each clack is handed to the speaker with its distance divided by that speed, rounded up to a millisecond. For a stretch of up to a tenth of a second, in a ride of up to three years, the sum that puts a clack on the audio clock never gives a time that has passed.
+- *Only tested:* How many miles an hour each notch gives, the gauges, that the ride keeps up with the clock in stretches that short, and that the speaker uses that sum and keeps the beat even.
 
-It's also proved that an axle's place in the bar is just where it meets a joint, and that the seat is always on the train. The controls, the pictures, the horn, links and stamps are only tested. The tests check the clacks' samples and what the speaker is asked to play, but not what comes out of Web Audio.
+**The named feel is the closest stored pattern, or none if all are too far off.** One rail is one bar, and any axle may be its downbeat. A pattern's miss is the furthest that a clack is from its nearest note, or a note from its nearest clack. More than a thirty-second of the bar is too far.
+
+- *Proved:* For any train and track, the miss is measured that way from all the axles, no stored pattern at any axle's downbeat is closer than the named one, and there's no name just when all are too far off. An axle's place in the bar is just where it meets a joint.
+- *Only tested:* Reading the stored patterns from their text, and breaking ties, which are compared with a slow model. Showing the name and the forecasts, and drawing the bar.
+
+**Nearer axles are louder.**
+
+- *Proved:* From any seat on any train, a nearer axle gets a higher volume than a further one, and none gets less than 8% of full volume. Each clack is handed to the speaker with its own axle's volume and vehicle. The seat is always on the train, and keeps its place as the cars or the track change, unless the train gets too short.
+- *Only tested:* That Web Audio is given that volume, the side that a clack comes from, and that each kind of vehicle has its own tone.
+
+The controls, the pictures, the horn, links and stamps are only tested. No rule rests on a check at run time. What's proved about the whole page takes it that Stet's vars and views work as documented.
+
+The proofs and the page tests stop at the `Speaker` port. Past it, site/test/web_audio.mjs drives the built page in Chromium, on clocks of its own. It checks each clack that's booked, and renders the sound to check its strikes, the horn's pitches and clipping. No test hears a real sound card.
 
 ## Where the brief was silent
 
@@ -36,10 +51,11 @@ It's also proved that an axle's place in the bar is just where it meets a joint,
 - A feel may have several stored bars, such as a shuffle of two beats or of four. The book shows one.
 - The brake overrides the throttle while it's held, and the train pulls away again afterward.
 - The clacks and the picture run a tenth of a second behind the controls, which keeps the beat even. If the page stalls for longer, so does the train.
+- Clacks that pass while the sound is stopped aren't saved up, since they'd all sound at once.
 - A hidden tab plays on, unless the browser slows its timers.
 
 ## The code
 
-In site/src, rules/ has the rules and their claims, with no vars or views. state/ has what the page remembers, audio/ makes the sound, and views/ draws.
+In site/src, rules/ has the rules and their claims, with no vars or views. state/ has what the page remembers, audio/ makes the sound, with the claims about the speaker in playing.stet, and views/ draws.
 
 It uses Stet's look, icons, toasts and extra/sortable. It leaves out widgets/shortcuts, which reports only presses, since the brake and the horn have to hear a key being let go. It leaves out widgets/tooltips too, since each hint is printed on its control, where a finger doesn't have to hover.
