@@ -16,6 +16,18 @@ test "the train, its track and the seat outlast a reload" {
   expect tab.value("Seat") == "95"
 }
 
+test "the player's own train outlasts a reload while an example plays" {
+  tab = open_tab("/?ride=coast-7-hopper-diner")
+  tab.click("Hear Waltz")
+  wait(1s)
+  tab.reload()
+  expect tab.texts(css("#feel")) == ["Waltz"] and tab.is_enabled("Back to my train")
+  tab.click("Back to my train")
+  wait(1s)
+  expect tab.texts(css(".coupled")) == ["Hopper", "Diner"]
+  expect tab.address() == "/?ride=coast-7-hopper-diner"
+}
+
 test "a link that's copied right after a change has that change" {
   tab = open_tab("/?ride=coast-7-hopper")
   tab.click("Couple Diner")
