@@ -1,6 +1,10 @@
-import test_tabs { css, open_tab, wait }
+import random
+import test_tabs { BrowserTab, css, open_tab, wait }
 import ../audio/listener { Listener }
 import ../audio/speaker { Speaker }
+import ../rules/patterns { Feel }
+import ../rules/stock
+import ../rules/track { Track }
 
 with test_tabs, Speaker = Listener {}
 
@@ -40,4 +44,58 @@ test "a damaged link says so, and opens the usual train" {
   tab = open_tab("/?ride=coast-7-zeppelin")
   expect tab.is_visible("That link's train couldn't be read, so here's a shuffle instead.")
   expect tab.texts(css("#feel")) == ["Shuffle"]
+}
+
+type Move = couple | uncouple | switch_track | change_seat | hear_example | go_back
+
+// `pick` chooses the car, track, seat or feel.
+fn make(tab: BrowserTab, move: Move, pick: Int) {
+  match move {
+    :couple => click_if_enabled(tab, "Couple {stock.cars[pick % stock.cars.size].label}")
+    :uncouple => if tab.texts(css(".coupled")).first() is some(label) {
+      tab.click("Uncouple car 1, {label}")
+    }
+    :switch_track => tab.click(css(".tracks button:nth-child({pick % Track.all.size + 1})"))
+    :change_seat => tab.type("Seat", "{pick}")
+    :hear_example => tab.click(css(".ticket:nth-child({pick % Feel.all.size + 1})"))
+    :go_back => click_if_enabled(tab, "Back to my train")
+  }
+}
+
+fn click_if_enabled(tab: BrowserTab, label: Str) {
+  if tab.is_enabled(label) { tab.click(label) }
+}
+
+// A run of moves in which each kind follows each, itself included.
+fn every_pair_of_moves() -> List<Move> {
+  var moves = List<Move>()
+  for i, first in Move.all {
+    moves.push(first)
+    for second in Move.all[i + 1..] { moves.extend([first, second]) }
+  }
+
+  moves + [Move.all[0]]
+}
+
+fn shown(tab: BrowserTab) -> (List<Text>, Text, Bool) {
+  cars_and_track = tab.texts(css(".coupled, .tracks [aria-pressed=true] strong"))
+  (cars_and_track, tab.value("Seat"), tab.is_enabled("Back to my train"))
+}
+
+// This runs in Chromium, where a session for each generated input would take many minutes.
+test "a reload loses nothing that the player has made" {
+  set_time_limit(5m)
+  (reloaded, left_open) = (open_tab("/"), open_tab("/", browser: "other"))
+  var rng = random.new(1)
+  for move in every_pair_of_moves() {
+    pick = rng.below(41)
+    for tab in [left_open, reloaded] {
+      tab.set_frame_rate(1)
+      make(tab, move, pick)
+    }
+
+    wait(500ms)
+    reloaded.reload()
+    expect shown(reloaded) == shown(left_open)
+  }
 }
