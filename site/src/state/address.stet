@@ -9,10 +9,19 @@ live written = link.write(depot.chosen)
 
 // Browsers limit how often an address may change, and dragging the seat would pass that limit.
 task follow_setup {
-  restart on @written
+  restart on @written, depot.set_aside
 
   await sleep(400ms)
-  router.replace("?ride={@written}")
+  write_address()
+}
+
+// While an example plays, the address keeps the player's own setup too.
+fn write_address() {
+  if depot.set_aside is some(own) {
+    router.replace("?ride={@written}&mine={link.write(own)}")
+  } else {
+    router.replace("?ride={@written}")
+  }
 }
 
 task report_damaged_link {

@@ -40,6 +40,14 @@ test "a link that's copied right after a change has that change" {
   expect tab.is_visible("Copied a link to this train.")
 }
 
+test "a link to an example leaves out the train that's set aside" {
+  tab = open_tab("/?ride=coast-7-hopper")
+  tab.click("Hear March")
+  wait(1s)
+  tab.click("Copy link")
+  expect (tab.copied() else "").ends_with("/?ride=prairie-20")
+}
+
 test "a damaged link says so, and opens the usual train" {
   tab = open_tab("/?ride=coast-7-zeppelin")
   expect tab.is_visible("That link's train couldn't be read, so here's a shuffle instead.")

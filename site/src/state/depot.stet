@@ -11,10 +11,10 @@ import ../rules/track { Track }
 import ../rules/train { Train }
 import ./stamps
 
-pub var chosen = link.parse(router.query("ride") else "") else setup.opening
+pub var chosen = from_address("ride") else setup.opening
 
 // The player's own setup, while they listen to the pattern book's examples.
-pub var set_aside: Setup? = none
+pub var set_aside = from_address("mine")
 
 pub live axles = @chosen.train.axles()
 pub live fit = naming.name_feel(@chosen.train, @chosen.track)
@@ -35,6 +35,8 @@ pub fn borrow_example(feel: Feel) {
 }
 
 pub fn take_back() { @chosen = @set_aside.take() else return }
+
+fn from_address(name: Str) -> Setup? { link.parse(try router.query(name)) }
 
 fn set_train(next: Train) { rearrange(@chosen.with_train(next)) }
 
