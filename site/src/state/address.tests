@@ -20,6 +20,17 @@ test "the train, its track and the seat outlast a reload" {
   expect tab.value("Seat") == "95"
 }
 
+test "cars that are coupled in a hurry outlast a reload" {
+  tab = open_tab("/")
+  for label in ["Tanker", "Diner", "Coach"] {
+    tab.click("Couple {label}")
+    wait(300ms)
+  }
+
+  tab.reload()
+  expect tab.texts(css(".coupled")) == ["Boxcar", "Tanker", "Diner", "Coach"]
+}
+
 test "the player's own train outlasts a reload while an example plays" {
   tab = open_tab("/?ride=coast-7-hopper-diner")
   tab.click("Hear Waltz")
