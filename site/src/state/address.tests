@@ -113,7 +113,7 @@ test "a reload loses nothing that the player has made" {
       make(tab, move, pick)
     }
 
-    wait(500ms)
+    if move == :change_seat { wait(500ms) }
     reloaded.reload()
     expect shown(reloaded) == shown(left_open)
   }
