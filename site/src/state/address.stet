@@ -7,9 +7,18 @@ import ./depot
 
 live written = link.write(depot.chosen)
 
+// This is read as the page opens, before the address is written over.
+var was_link_damaged = router.query("ride") is some(text) and link.parse(text) is none
+
+task follow_train {
+  restart on depot.chosen.train, depot.chosen.track, depot.set_aside
+
+  write_address()
+}
+
 // Browsers limit how often an address may change, and dragging the seat would pass that limit.
-task follow_setup {
-  restart on @written, depot.set_aside
+task follow_seat {
+  restart on depot.chosen.seat
 
   await sleep(400ms)
   write_address()
@@ -25,7 +34,7 @@ fn write_address() {
 }
 
 task report_damaged_link {
-  if router.query("ride") is some(text) and link.parse(text) is none {
+  if @was_link_damaged {
     toasts.show("That link's train couldn't be read, so here's a shuffle instead.", kind: :warning)
   }
 }

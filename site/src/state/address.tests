@@ -31,6 +31,18 @@ test "cars that are coupled in a hurry outlast a reload" {
   expect tab.texts(css(".coupled")) == ["Boxcar", "Tanker", "Diner", "Coach"]
 }
 
+test "a seat that's being dragged is written only once it rests" {
+  tab = open_tab("/?ride=coast-7-hopper")
+  for feet in 10..20 {
+    tab.type("Seat", "{feet}")
+    wait(100ms)
+    expect tab.address() == "/?ride=coast-7-hopper"
+  }
+
+  wait(400ms)
+  expect tab.address() == "/?ride=coast-19-hopper"
+}
+
 test "the player's own train outlasts a reload while an example plays" {
   tab = open_tab("/?ride=coast-7-hopper-diner")
   tab.click("Hear Waltz")
