@@ -92,19 +92,42 @@ await withSite(process.env.SITE, preload, async (visit) => {
     })
   }
 
-  await test("an audio clock that's read coarsely doesn't shake the beat", async () => {
+  for (const stepMs of [23, 81, 171]) {
+    await test(`an audio clock that's read in steps of ${stepMs} ms doesn't shake the beat`, async () => {
+      const sounds = await visit(busy.address, async (stepMs) => {
+        studio.coarsenAudioClock(stepMs)
+        await studio.keyDown("Digit8")
+        await studio.wait(4000)
+        return studio.sounds()
+      }, stepMs)
+
+      const due = crossings(busy, 4)
+      assert.equal(sounds.length, due.length)
+      for (const [i, { time }] of sounds.entries()) {
+        assertNear(time - sounds[0].time, due[i].time - due[0].time, 0.001, `clack ${i}'s time`)
+      }
+    })
+  }
+
+  await test("an audio clock that sticks neither piles clacks up nor drops them", async () => {
     const sounds = await visit(busy.address, async () => {
-      studio.coarsenAudioClock(23)
       await studio.keyDown("Digit8")
-      await studio.wait(4000)
+      await studio.wait(3000)
+      studio.setAudioStalled(true)
+      await studio.wait(1500)
+      studio.setAudioStalled(false)
+      await studio.wait(1000)
       return studio.sounds()
     })
 
-    const due = crossings(busy, 4)
-    assert.equal(sounds.length, due.length)
+    const due = crossings(busy, 6)
     for (const [i, { time }] of sounds.entries()) {
-      assertNear(time - sounds[0].time, due[i].time - due[0].time, 0.001, `clack ${i}'s time`)
+      assertNear(time, due[i].time + lagSeconds, 0.001, `clack ${i}'s time`)
     }
+
+    // The audio clock has run for 4 seconds, and the sound mustn't be left far behind the controls.
+    assert.ok(sounds.length >= crossings(busy, 4).length, `there are only ${sounds.length} clacks`)
+    assert.ok(sounds.at(-1).time <= 4 + lagSeconds + 0.05, "the train has run ahead of its sound")
   })
 
   await test("clacks aren't saved up while the sound is stopped, and a key restarts it", async () => {

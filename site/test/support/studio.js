@@ -7,7 +7,8 @@ globalThis.studio = (() => {
 
   let pageMs = 0
   let audioMs = 0
-  let audioStepMs = 1
+  let audioStepMs = 0
+  let isAudioStalled = false
   let isAudioRunning = false
   let context = null
   let lastFrameId = 0
@@ -29,7 +30,8 @@ globalThis.studio = (() => {
     }
 
     get state() { return isAudioRunning ? "running" : "suspended" }
-    get currentTime() { return (audioMs - (audioMs % audioStepMs)) / 1000 }
+    get baseLatency() { return audioStepMs / 1000 }
+    get currentTime() { return (audioMs - (audioStepMs ? audioMs % audioStepMs : 0)) / 1000 }
     async resume() { isAudioRunning = true }
   }
 
@@ -59,7 +61,7 @@ globalThis.studio = (() => {
 
   async function frame(ms) {
     pageMs += ms
-    if (isAudioRunning) audioMs += ms
+    if (isAudioRunning && !isAudioStalled) audioMs += ms
     const due = [...frameCallbacks.values()]
     frameCallbacks.clear()
     for (const callback of due) callback(pageMs)
@@ -82,6 +84,9 @@ globalThis.studio = (() => {
 
     // Stops the audio clock until the page resumes it, as a phone call would.
     interruptAudio() { isAudioRunning = false },
+
+    // Holds the audio clock while it still says that it's running, as a stuck sound device does.
+    setAudioStalled(isStalled) { isAudioStalled = isStalled },
 
     // Lets time pass, with a frame every `frameMs`.
     async wait(ms, frameMs = 20) {
