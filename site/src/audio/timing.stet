@@ -17,6 +17,9 @@ pub fn clock_offset(kept: F64?, first_ms: Int, ride_ms: Int, audio_now: F64) -> 
     if ride_ms - first_ms < lag_ms { result + seconds(first_ms) >= audio_now }
   }
 
+  // No clack is pulled back toward those that are booked already, whatever the clocks have done.
+  claim if kept is some(earlier) { not (result < earlier) }
+
   ideal = audio_now + seconds(lag_ms - ride_ms)
   offset = kept else return ideal
   is_in_time = offset + seconds(first_ms) >= audio_now
