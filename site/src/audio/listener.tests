@@ -6,6 +6,7 @@ pub data Listener {}
 pub Listener is Speaker {
   fn wake(self) {}
   fn play(self, _hits: [Hit], _now: Int) {}
+  fn allow(self, ms: Size, _now: Int) -> Size { ms }
   fn set_horn(self, _chimes: [Chime]) {}
   fn hiss(self) {}
 }

@@ -20,6 +20,9 @@ pub port Speaker {
   // `now` is the millisecond that the ride has reached.
   play(hits: [Hit], now: Int)
 
+  // How many of the next `ms` the ride may go without leaving its sound behind.
+  allow(ms: Size, now: Int) -> Size
+
   // Sounds these chimes, and stops the others.
   set_horn(chimes: [Chime])
   hiss()

@@ -3,7 +3,7 @@ import browser
 import ../rules/stock { Vehicle }
 import ./horn { Blast }
 import ./speaker { Chime, Hit, Speaker }
-import ./timing
+import ./timing { AudioClock }
 import ./voices
 
 const clack_level = 0.55
@@ -21,6 +21,7 @@ pub data WebSpeaker {}
 pub WebSpeaker is Speaker {
   fn wake(self) { start_audio() }
   fn play(self, hits: [Hit], now: Int) { book(hits, now) }
+  fn allow(self, ms: Size, now: Int) -> Size { pace(ms, now) }
   fn set_horn(self, chimes: [Chime]) { sound_only(chimes) }
   fn hiss(self) { vent_brake() }
 }
@@ -41,12 +42,22 @@ fn book(hits: [Hit], now: Int) {
   if not rig.is_running() { return }
 
   first = hits.min_by(hit => hit.time) else return
-  offset = timing.clock_offset(@clock_offset, first.time, now, rig.context.current_time)
+  offset = timing.clock_offset(@clock_offset, first.time, now, rig.clock())
   @clock_offset = offset
   for hit in hits {
     when = max(0.0, offset + timing.seconds(hit.time))
     rig.play(rig.clacks[Int(hit.vehicle)], clack_level * hit.volume, hit.pan, when)
   }
+}
+
+fn pace(ms: Size, now: Int) -> Size {
+  rig = @built else return ms
+
+  // While the sound is stopped the train rides on, so the clocks are matched afresh afterward.
+  if not rig.is_running() { @clock_offset = none }
+
+  offset = @clock_offset else return ms
+  timing.allowed_ms(ms, offset, now, rig.clock())
 }
 
 fn sound_only(chimes: [Chime]) {
@@ -89,6 +100,10 @@ fn buffer_of(samples: [F32]) -> AudioBuffer {
 }
 
 fn Rig.is_running(self) -> Bool { @context.state == :running }
+
+fn Rig.clock(self) -> AudioClock {
+  AudioClock { now: @context.current_time, step: @context.base_latency }
+}
 
 fn Rig.play(self, buffer: AudioBuffer, level: F64, pan: F64, when: F64) {
   source = AudioBufferSourceNode(@context, buffer: buffer)

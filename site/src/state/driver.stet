@@ -70,7 +70,7 @@ fn read_clock() -> Int { Clock.monotonic_micros() / 1000 }
 
 fn catch_up() {
   now = read_clock()
-  step = min(now - @clock_ms, longest_step_ms)
+  step = Speaker.allow(min(now - @clock_ms, longest_step_ms), @journey.time)
   @clock_ms = now
   clacks = playing.play_stretch(edit @journey, step, @controls, depot.chosen)
   update_pictures(clacks)
