@@ -8,13 +8,21 @@ A web page where a train is the drum kit. Each axle clacks as it crosses a rail 
 - **Sound the horn** with H, or play its five chimes with A, S, D, F and G. Every control is on the screen too.
 - **Fill the pattern book.** It has sixteen feels. Press one to hear it, or make it yourself to earn its stamp.
 
-The page's address holds your train, so *Copy link* shares it. Stamps stay in your browser.
+The page's address holds your train, so it outlasts a reload, even while you listen to an example. *Copy link* shares the train that's showing. Stamps stay in your browser.
 
 It's written in Stet, whose pages are experimental. It has been tried only in Chromium.
 
     stet run --watch                 # serves the page
     stet prove --thorough            # proves the claims
     stet test --thorough --scripts   # runs the tests, which need Node 22.15 and Chromium
+
+## Questions for the owner
+
+1. **Should changing an example discard your own train?** Press a feel in the book and then another track, and the example becomes yours. *Back to my train* is disabled, and the old train is gone without a warning. The button could keep it instead, but would then discard the changed example.
+2. **Should the train wait for the sound to start?** It rides on while the browser has the sound stopped, which is an exception to "exactly once". If your first touch on a phone drags the throttle, you hear nothing until you lift your finger. If the train waited, the throttle would seem dead for that long.
+3. **Should one rhythm always have one name?** A tie goes to the axle that's nearer the front, so `?ride=coast-20-logs-tanker-tanker` is a Polka and `?ride=coast-20-hopper-ore-ore-logs` a Gallop, though they clack out the same loop. That affects 3,492 of the 187,245 trains and tracks. Letting the earlier pattern win would end it, and rename some trains.
+4. **Should a name need one clack for each note?** Each only has to be near some other, and the staff shows the named pattern, with the real clacks as dots below it. So `?ride=coast-20-hopper-coach-diner-diner-diner` is a Straight of 8 notes, with clacks at 23 places. Eight trains get a note too many, such as `?ride=coast-20-boxcar-caboose-logs-boxcar`. A stricter rule would leave more trains with no name.
+5. **Should keys go by their letters?** They go by their places on a QWERTY keyboard, which keeps the chimes in a row. So the printed hints are wrong for A on AZERTY, and for most keys on Dvorak.
 
 ## The rules
 
@@ -26,8 +34,8 @@ It's written in Stet, whose pages are experimental. It has been tried only in Ch
 
 **Distances are whole units, and another steady speed alters only the tempo.** Cars, axles, rails and the seat are in whole feet, and the train's progress is a whole number of far smaller units.
 
-- *Proved:* Which clacks sound depends only on the distance covered. At a steady speed the train covers its speed times the time, and each clack is handed to the speaker with its distance divided by that speed, rounded up to a millisecond. For a stretch of up to a tenth of a second, in a ride of up to three years, the sum that puts a clack on the audio clock never gives a time that has passed.
-- *Only tested:* How many miles an hour each notch gives, the gauges, that the ride keeps up with the clock in stretches that short, and that the speaker uses that sum and keeps the beat even.
+- *Proved:* Which clacks sound depends only on the distance covered. At a steady speed the train covers its speed times the time, and each clack is handed to the speaker with its distance divided by that speed, rounded up to a millisecond. For a stretch of up to a tenth of a second, in a ride of up to three years, the sum that puts a clack on the audio clock never gives a time that has passed. Nor does it ever pull a clack back toward the earlier ones.
+- *Only tested:* How many miles an hour each notch gives, the gauges, that the ride keeps up with the clock in stretches that short, that the speaker uses that sum, and that clacks aren't put off, so the beat stays even and prompt.
 
 **The named feel is the closest stored pattern, or none if all are too far off.** One rail is one bar, and any axle may be its downbeat. A pattern's miss is the furthest that a clack is from its nearest note, or a note from its nearest clack. More than a thirty-second of the bar is too far.
 
@@ -36,8 +44,8 @@ It's written in Stet, whose pages are experimental. It has been tried only in Ch
 
 **Nearer axles are louder.**
 
-- *Proved:* From any seat on any train, a nearer axle gets a higher volume than a further one, and none gets less than 8% of full volume. Each clack is handed to the speaker with its own axle's volume and vehicle. The seat is always on the train, and keeps its place as the cars or the track change, unless the train gets too short.
-- *Only tested:* That Web Audio is given that volume, the side that a clack comes from, and that each kind of vehicle has its own tone.
+- *Proved:* From any seat on any train, a nearer axle gets a higher volume than a further one, and none gets less than 8% of full volume. Each clack is handed to the speaker with its own axle's volume and vehicle. The seat is always on the train. The rule for changing the cars or the track keeps its distance from the front, unless the train gets too short.
+- *Only tested:* That the yard uses that rule, that Web Audio is given that volume, the side that a clack comes from, and that each kind of vehicle has its own tone. Some tones are fuller than others, so between two kinds of vehicle, a slightly further axle can sound the louder.
 
 The controls, the pictures, the horn, links and stamps are only tested. No rule rests on a check at run time. What's proved about the whole page takes it that Stet's vars and views work as documented.
 
@@ -50,8 +58,10 @@ The proofs and the page tests stop at the `Speaker` port. Past it, site/test/web
 - In a tie, the downbeat that's nearer the front wins, and then the earlier pattern.
 - A feel may have several stored bars, such as a shuffle of two beats or of four. The book shows one.
 - The brake overrides the throttle while it's held, and the train pulls away again afterward.
-- The clacks and the picture run a tenth of a second behind the controls, which keeps the beat even. If the page stalls for longer, so does the train.
+- The clacks and the picture run a tenth of a second behind the controls, which keeps the beat even. If the page stalls for longer, so does the train, as it can when a slow device changes cars.
+- If the sound device sticks, the train waits for it. The device's own delay isn't made up for, so on a slow one the sound trails the picture.
 - Clacks that pass while the sound is stopped aren't saved up, since they'd all sound at once.
+- The address takes the seat once it has rested for 0.4 seconds, and every other change at once.
 - A hidden tab plays on, unless the browser slows its timers.
 
 ## The code

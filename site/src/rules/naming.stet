@@ -52,7 +52,8 @@ fn ticks_of(axles: [Axle], bar: Bar) -> List<Tick> {
 fn distance(clacks: [Tick], notes: [Tick]) -> Int {
   claim result >= 0
 
-  // A name never hides a stray clack, or promises a note that no axle plays.
+  // Every clack is that near to a note, and every note to a clack. They needn't pair off, so one
+  // clack may stand for two notes, or several for one.
   claim every reach in 0..ticks_per_bar {
     (result <= reach) == (are_near(clacks, notes, reach) and are_near(notes, clacks, reach))
   }
