@@ -48,6 +48,32 @@ test "an example that's been changed is the player's own train" {
   expect stamped(tab) == ["Gallop"] and tab.is_disabled("Back to my train")
 }
 
+// The cars, the track and the seat.
+fn showing(tab: BrowserTab) -> List<Text> {
+  tab.texts(css(".coupled, .tracks [aria-pressed=true] strong")) + [tab.value("Seat")]
+}
+
+test "changing an example keeps the train that was set aside, and the two swap" {
+  tab = open_tab("/?ride=coast-7-hopper-diner")
+  tab.click("Hear Waltz")
+  tab.click("Prairie, 48 ft rails")
+  expect showing(tab) == ["Ore car", "Prairie 48 ft", "30"]
+  expect tab.texts(css("#feel")) == ["Gallop"]
+  tab.reload()
+  expect tab.texts(css(".book header button:enabled")) == ["My other train"]
+  tab.click("My other train")
+  expect showing(tab) == ["Hopper", "Diner", "Coast 64 ft", "7"]
+  tab.click("My other train")
+  expect showing(tab) == ["Ore car", "Prairie 48 ft", "30"]
+
+  // Just one setup is kept aside, and an example that has only had its seat moved isn't kept.
+  tab.click("Hear March")
+  tab.type("Seat", "5")
+  tab.click("Back to my train")
+  expect showing(tab) == ["Ore car", "Prairie 48 ft", "30"] and tab.is_disabled("Back to my train")
+  expect stamped(tab) == ["Gallop"]
+}
+
 test "two tabs keep each other's stamps" {
   first = open_tab("/")
   second = open_tab("/")
