@@ -11,7 +11,7 @@ live written = link.write(depot.chosen)
 var was_link_damaged = router.query("ride") is some(text) and link.parse(text) is none
 
 task follow_train {
-  restart on depot.chosen.train, depot.chosen.track, depot.set_aside
+  restart on depot.chosen.train, depot.chosen.track, depot.setups.aside
 
   write_address()
 }
@@ -26,7 +26,7 @@ task follow_seat {
 
 // While an example plays, the address keeps the player's own setup too.
 fn write_address() {
-  if depot.set_aside is some(own) {
+  if depot.setups.aside is some(own) {
     router.replace("?ride={@written}&mine={link.write(own)}")
   } else {
     router.replace("?ride={@written}")

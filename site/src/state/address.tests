@@ -2,7 +2,9 @@ import random
 import test_tabs { BrowserTab, css, open_tab, wait }
 import ../audio/listener { Listener }
 import ../audio/speaker { Speaker }
+import ../rules/examples
 import ../rules/patterns { Feel }
+import ../rules/setup { Setup }
 import ../rules/stock
 import ../rules/track { Track }
 
@@ -128,5 +130,59 @@ test "a reload loses nothing that the player has made" {
     if move == :change_seat { wait(500ms) }
     reloaded.reload()
     expect shown(reloaded) == shown(left_open)
+  }
+}
+
+type Press = example(Feel) | track(Track) | seat(Seat) | button
+type Seat = Int where 0 <= it <= 40
+type Presses = List<Press> where it.size <= 12
+
+// A model of the rule in README.md. It keeps the player's setups in a list, with the latest last,
+// and any example apart from them.
+data Model { own: List<Setup>, example: Setup? = none }
+
+fn Model.showing(self) -> Setup { @example else @own[@own.size - 1] }
+
+fn Model.button(self) -> List<Text> {
+  if @example is not none { return ["Back to my train"] }
+  if @own.size == 2 { ["My other train"] } else { [] }
+}
+
+fn Model.press(edit self, press: Press) {
+  was = @showing()
+  match press {
+    :example(feel) => self = Model { own: [@own[@own.size - 1]], example: examples.example(feel) }
+    :track(track) if track == was.track => {}
+    :track(track) => {
+      if @example.take() is none { _ = @own.pop() }
+      @own.push(was.with_track(track))
+    }
+    :seat(feet) if @example is none => @own[@own.size - 1] = was.with_seat(feet)
+    :seat(feet) => @example = was.with_seat(feet)
+    :button => if @example.take() is none { @own.reverse() }
+  }
+}
+
+test "the player's setups follow the model, with a reload after every press" (presses: Presses) {
+  set_time_limit(5m)
+  button = css(".book header button:enabled")
+  tab = open_tab("/?ride=prairie-20-boxcar")
+  var model = Model { own: [setup.opening] }
+  for press in presses + [Press.button] {
+    match press {
+      :example(feel) => tab.click(css(".ticket:nth-child({Int(feel) + 1})"))
+      :track(track) => tab.click("{track.label}, {track.rail} ft rails")
+      :seat(feet) => tab.type("Seat", "{feet}")
+      :button => if tab.count(button) > 0 { tab.click(button) }
+    }
+
+    // These two may move nothing but the seat.
+    if press is :seat(_) or (press is :example(_) and model.example is not none) { wait(500ms) }
+    model.press(press)
+    tab.reload()
+    due = model.showing()
+    expect tab.texts(css(".coupled")) == due.train.cars.map(car => Text(car.label))
+    expect tab.attribute("{due.track.label}, {due.track.rail} ft rails", "aria-pressed") == "true"
+    expect tab.value("Seat") == "{due.seat}" and tab.texts(button) == model.button()
   }
 }

@@ -5,17 +5,16 @@ import ../rules/examples
 import ../rules/link
 import ../rules/naming
 import ../rules/patterns { Feel }
+import ../rules/roster { Roster }
 import ../rules/setup { Setup }
 import ../rules/stock { Car }
 import ../rules/track { Track }
 import ../rules/train { Train }
 import ./stamps
 
-pub var chosen = from_address("ride") else setup.opening
+pub var setups = Roster(from_address("ride") else setup.opening, from_address("mine"))
 
-// The player's own setup, while they listen to the pattern book's examples.
-pub var set_aside = from_address("mine")
-
+pub live chosen = @setups.showing
 pub live axles = @chosen.train.axles()
 pub live fit = naming.name_feel(@chosen.train, @chosen.track)
 pub live written = Bar { track: @chosen.track, downbeat: @fit?.downbeat else @axles[0].offset }
@@ -27,23 +26,17 @@ pub fn couple(car: Car) {
 pub fn uncouple(index: Size) { set_train(@chosen.train.uncoupled(index)) }
 pub fn shunt(from: Size, to: Size) { set_train(@chosen.train.shunted(from, to)) }
 pub fn switch_to(next: Track) { rearrange(@chosen.with_track(next)) }
-pub fn sit_at(seat: Int) { @chosen = @chosen.with_seat(seat) }
-
-pub fn borrow_example(feel: Feel) {
-  if @set_aside is none { @set_aside = @chosen }
-  @chosen = examples.example(feel)
-}
-
-pub fn take_back() { @chosen = @set_aside.take() else return }
+pub fn sit_at(seat: Int) { @setups.sit_at(seat) }
+pub fn borrow_example(feel: Feel) { @setups.show_example(examples.example(feel)) }
+pub fn take_back() { @setups.take_back() }
 
 fn from_address(name: Str) -> Setup? { link.parse(try router.query(name)) }
 
 fn set_train(next: Train) { rearrange(@chosen.with_train(next)) }
 
-// A real change makes the setup the player's own, and earns the stamp for its feel.
+// A real change earns the stamp for its feel.
 fn rearrange(next: Setup) {
   if next == @chosen { return }
-  @chosen = next
-  @set_aside = none
+  @setups.rearrange(next)
   if @fit is some(fit) { stamps.award(fit.pattern.feel) }
 }

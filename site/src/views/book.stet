@@ -14,7 +14,7 @@ pub view Book() {
         <strong id="stamp-count">"{stamps.found.size} of {Feel.all.size} found."</strong>
         " Make a feel with your own train to earn its stamp, or press one to hear it."
       </p>
-      <button class="small" disabled={depot.set_aside is none} on.click={depot.take_back()}>
+      <button class="small" disabled={depot.setups.aside is none} on.click={depot.take_back()}>
         "Back to my train"
       </button>
     </header>
