@@ -8,7 +8,9 @@ A web page where a train is the drum kit. Each axle clacks as it crosses a rail 
 - **Sound the horn** with H, or play its five chimes with A, S, D, F and G. Every control is on the screen too.
 - **Fill the pattern book.** It has sixteen feels. Press one to hear it, or make it yourself to earn its stamp.
 
-The page's address holds your train, so it outlasts a reload, even while you listen to an example. *Copy link* shares the train that's showing. Stamps stay in your browser.
+While you listen to an example, your own setup (cars, track and seat) is set aside, and *Back to my train* brings it back. Change the example's cars or track and it's yours too. The button then reads *My other train*, and swaps the two. Just one setup is kept aside: pressing an example while a setup of yours is showing puts that one aside instead.
+
+The page's address holds both setups, so they outlast a reload. *Copy link* shares the train that's showing. Stamps stay in your browser.
 
 It's written in Stet, whose pages are experimental. It has been tried only in Chromium.
 
@@ -18,7 +20,6 @@ It's written in Stet, whose pages are experimental. It has been tried only in Ch
 
 ## Questions for the owner
 
-1. **Should changing an example discard your own train?** Press a feel in the book and then another track, and the example becomes yours. *Back to my train* is disabled, and the old train is gone without a warning. The button could keep it instead, but would then discard the changed example.
 2. **Should the train wait for the sound to start?** It rides on while the browser has the sound stopped, which is an exception to "exactly once". If your first touch on a phone drags the throttle, you hear nothing until you lift your finger. If the train waited, the throttle would seem dead for that long.
 3. **Should one rhythm always have one name?** A tie goes to the axle that's nearer the front, so `?ride=coast-20-logs-tanker-tanker` is a Polka and `?ride=coast-20-hopper-ore-ore-logs` a Gallop, though they clack out the same loop. That affects 3,492 of the 187,245 trains and tracks. Letting the earlier pattern win would end it, and rename some trains.
 4. **Should a name need one clack for each note?** Each only has to be near some other, and the staff shows the named pattern, with the real clacks as dots below it. So `?ride=coast-20-hopper-coach-diner-diner-diner` is a Straight of 8 notes, with clacks at 23 places. Eight trains get a note too many, such as `?ride=coast-20-boxcar-caboose-logs-boxcar`. A stricter rule would leave more trains with no name.
@@ -46,6 +47,11 @@ It's written in Stet, whose pages are experimental. It has been tried only in Ch
 
 - *Proved:* From any seat on any train, a nearer axle gets a higher volume than a further one, and none gets less than 8% of full volume. Each clack is handed to the speaker with its own axle's volume and vehicle. The seat is always on the train. The rule for changing the cars or the track keeps its distance from the front, unless the train gets too short.
 - *Only tested:* That the yard uses that rule, that Web Audio is given that volume, the side that a clack comes from, and that each kind of vehicle has its own tone. Some tones are fuller than others, so between two kinds of vehicle, a slightly further axle can sound the louder.
+
+**The setup that you set aside is never lost by changing an example, swapping or reloading.**
+
+- *Proved:* Changing the cars, the track or the seat leaves it as it was, and so does going from one example to another. The button shows it, and neither loses a setup of yours nor makes an example yours. Pressing an example sets aside the setup of yours that was showing.
+- *Only tested:* That each control uses its rule, the button's words, and keeping both setups in the address.
 
 The controls, the pictures, the horn, links and stamps are only tested. No rule rests on a check at run time. What's proved about the whole page takes it that Stet's vars and views work as documented.
 

@@ -10,12 +10,11 @@ pub type Roster {
 }
   claim if @is_example { @aside is not none }
 
-// `own` is the player's setup, if the one that's showing is an example.
-pub fn Roster.new(showing: Setup, own: Setup?) -> Roster {
-  claim result.showing == showing and result.aside == own
-  claim result.is_example == (own is not none)
+pub fn Roster.new(showing: Setup, aside: Setup?, is_example: Bool) -> Roster {
+  require aside is not none or not is_example
+  claim result.showing == showing and result.aside == aside and result.is_example == is_example
 
-  Roster { showing, aside: own, is_example: own is not none }
+  Roster { showing, aside, is_example }
 }
 
 // Another train or track makes an example the player's own.
@@ -25,7 +24,6 @@ pub fn Roster.rearrange(edit self, next: Setup) {
 
   if next == @showing { return }
   @showing = next
-  @aside = none
   @is_example = false
 }
 
@@ -53,8 +51,8 @@ pub fn Roster.take_back(edit self) {
   claim every setup: Setup { @is_players(setup) == (old self).is_players(setup) }
 
   next = @aside else return
+  @aside = if @is_example { none } else { @showing }
   @showing = next
-  @aside = none
   @is_example = false
 }
 

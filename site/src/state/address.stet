@@ -11,7 +11,7 @@ live written = link.write(depot.chosen)
 var was_link_damaged = router.query("ride") is some(text) and link.parse(text) is none
 
 task follow_train {
-  restart on depot.chosen.train, depot.chosen.track, depot.setups.aside
+  restart on depot.chosen.train, depot.chosen.track, depot.setups.aside, depot.setups.is_example
 
   write_address()
 }
@@ -24,12 +24,14 @@ task follow_seat {
   write_address()
 }
 
-// While an example plays, the address keeps the player's own setup too.
+// The address keeps the setup that's set aside too, under a name that says whether the one that's
+// showing is an example.
 fn write_address() {
-  if depot.setups.aside is some(own) {
-    router.replace("?ride={@written}&mine={link.write(own)}")
-  } else {
-    router.replace("?ride={@written}")
+  match depot.setups.aside {
+    some(own) if depot.setups.is_example =>
+      router.replace("?ride={@written}&mine={link.write(own)}")
+    some(other) => router.replace("?ride={@written}&other={link.write(other)}")
+    none => router.replace("?ride={@written}")
   }
 }
 

@@ -73,6 +73,21 @@ test "a link to an example leaves out the train that's set aside" {
   expect (tab.copied() else "").ends_with("/?ride=prairie-20")
 }
 
+test "a link to a changed example leaves out the other train" {
+  tab = open_tab("/?ride=coast-7-hopper")
+  tab.click("Hear March")
+  tab.click("Couple Ore car")
+  expect tab.address() == "/?ride=prairie-20-ore&other=coast-7-hopper"
+  tab.click("Copy link")
+  expect (tab.copied() else "").ends_with("/?ride=prairie-20-ore")
+}
+
+test "an address with &mine= opens an example, and leads back to the player's train" {
+  tab = open_tab("/?ride=summit-30-ore&mine=coast-7-hopper")
+  tab.click("Back to my train")
+  expect tab.address() == "/?ride=coast-7-hopper" and tab.is_disabled("Back to my train")
+}
+
 test "a damaged link says so, and opens the usual train" {
   tab = open_tab("/?ride=coast-7-zeppelin")
   expect tab.is_visible("That link's train couldn't be read, so here's a shuffle instead.")
@@ -91,7 +106,7 @@ fn make(tab: BrowserTab, move: Move, pick: Int) {
     :switch_track => tab.click(css(".tracks button:nth-child({pick % Track.all.size + 1})"))
     :change_seat => tab.type("Seat", "{pick}")
     :hear_example => tab.click(css(".ticket:nth-child({pick % Feel.all.size + 1})"))
-    :go_back => click_if_enabled(tab, "Back to my train")
+    :go_back => click_if_enabled(tab, css(".book header button"))
   }
 }
 
@@ -110,9 +125,9 @@ fn every_pair_of_moves() -> List<Move> {
   moves + [Move.all[0]]
 }
 
-fn shown(tab: BrowserTab) -> (List<Text>, Text, Bool) {
+fn shown(tab: BrowserTab) -> (List<Text>, Text, List<Text>) {
   cars_and_track = tab.texts(css(".coupled, .tracks [aria-pressed=true] strong"))
-  (cars_and_track, tab.value("Seat"), tab.is_enabled("Back to my train"))
+  (cars_and_track, tab.value("Seat"), tab.texts(css(".book header button:enabled")))
 }
 
 // This runs in Chromium, where a session for each generated input would take many minutes.
@@ -133,9 +148,7 @@ test "a reload loses nothing that the player has made" {
   }
 }
 
-type Press = example(Feel) | track(Track) | seat(Seat) | button
-type Seat = Int where 0 <= it <= 40
-type Presses = List<Press> where it.size <= 12
+type Press = example(Feel) | track(Track) | seat(Int) | button
 
 // A model of the rule in README.md. It keeps the player's setups in a list, with the latest last,
 // and any example apart from them.
@@ -163,12 +176,27 @@ fn Model.press(edit self, press: Press) {
   }
 }
 
-test "the player's setups follow the model, with a reload after every press" (presses: Presses) {
+fn draw_press(kind: Int, edit rng: random.Rng) -> Press {
+  match kind {
+    0 => :example(Feel.all[rng.below(Feel.all.size)])
+    1 => :track(Track.all[rng.below(Track.all.size)])
+    2 => :seat(rng.below(41))
+    else => :button
+  }
+}
+
+// This runs in Chromium too, so it's one long session.
+test "the player's setups follow the model, with a reload after every press" {
   set_time_limit(5m)
   button = css(".book header button:enabled")
   tab = open_tab("/?ride=prairie-20-boxcar")
-  var model = Model { own: [setup.opening] }
-  for press in presses + [Press.button] {
+  var model = Model { own: [setup.opening] }, rng = random.new(1)
+  var tried = Set<(List<Text>, Int)>()
+  for _ in 0..80 {
+    kind = rng.below(4)
+    press = draw_press(kind, edit rng)
+    _ = tried.add((model.button(), kind))
+    tab.set_frame_rate(1)
     match press {
       :example(feel) => tab.click(css(".ticket:nth-child({Int(feel) + 1})"))
       :track(track) => tab.click("{track.label}, {track.rail} ft rails")
@@ -185,4 +213,7 @@ test "the player's setups follow the model, with a reload after every press" (pr
     expect tab.attribute("{due.track.label}, {due.track.rail} ft rails", "aria-pressed") == "true"
     expect tab.value("Seat") == "{due.seat}" and tab.texts(button) == model.button()
   }
+
+  // Each kind of press was made with each of the button's three states.
+  expect tried.size == 12
 }

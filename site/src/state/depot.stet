@@ -12,7 +12,7 @@ import ../rules/track { Track }
 import ../rules/train { Train }
 import ./stamps
 
-pub var setups = Roster(from_address("ride") else setup.opening, from_address("mine"))
+pub var setups = read_address()
 
 pub live chosen = @setups.showing
 pub live axles = @chosen.train.axles()
@@ -29,6 +29,12 @@ pub fn switch_to(next: Track) { rearrange(@chosen.with_track(next)) }
 pub fn sit_at(seat: Int) { @setups.sit_at(seat) }
 pub fn borrow_example(feel: Feel) { @setups.show_example(examples.example(feel)) }
 pub fn take_back() { @setups.take_back() }
+
+fn read_address() -> Roster {
+  showing = from_address("ride") else setup.opening
+  if from_address("mine") is some(own) { return Roster(showing, own, is_example: true) }
+  Roster(showing, from_address("other"), is_example: false)
+}
 
 fn from_address(name: Str) -> Setup? { link.parse(try router.query(name)) }
 

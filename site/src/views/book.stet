@@ -7,6 +7,8 @@ import ../state/stamps
 import ./staff { Staff }
 
 pub view Book() {
+  live has_two_trains = depot.setups.aside is not none and not depot.setups.is_example
+
   <section class="book panel" aria-label="Pattern book">
     <header tabindex="-1">
       <h2>"Pattern book"</h2>
@@ -15,7 +17,7 @@ pub view Book() {
         " Make a feel with your own train to earn its stamp, or press one to hear it."
       </p>
       <button class="small" disabled={depot.setups.aside is none} on.click={depot.take_back()}>
-        "Back to my train"
+        if @has_two_trains { "My other train" } else { "Back to my train" }
       </button>
     </header>
     <div class="tickets">

@@ -45,7 +45,7 @@ test "an example that's been changed is the player's own train" {
   tab = open_tab("/")
   tab.click("Hear March")
   tab.click("Couple Ore car")
-  expect stamped(tab) == ["Gallop"] and tab.is_disabled("Back to my train")
+  expect stamped(tab) == ["Gallop"] and tab.is_enabled("My other train")
 }
 
 // The cars, the track and the seat.
