@@ -24,11 +24,11 @@ const busy = {
 const lagSeconds = 0.1
 const silence = 0.001
 
-// At full throttle, the train gains 24 miles an hour each second until it's doing 64.
+// The train gains 24 miles an hour each second, until it's doing 8 for each notch.
 const pull = (24 * 5280) / 3600
-const topSpeed = (64 * 5280) / 3600
 
-function secondsToGo(feet) {
+function secondsToGo(feet, notch = 8) {
+  const topSpeed = (8 * notch * 5280) / 3600
   const runUp = topSpeed ** 2 / (2 * pull)
   return feet < runUp ? Math.sqrt((2 * feet) / pull) : (feet + runUp) / topSpeed
 }
@@ -130,20 +130,54 @@ await withSite(process.env.SITE, preload, async (visit) => {
     assert.ok(sounds.at(-1).time <= 4 + lagSeconds + 0.05, "the train has run ahead of its sound")
   })
 
-  await test("clacks aren't saved up while the sound is stopped, and a key restarts it", async () => {
-    const sounds = await visit(busy.address, async () => {
+  for (const refusal of ["never answers", "rejects"]) {
+    await test(`the train waits for a tap, while the browser ${refusal} a request for sound`, async () => {
+      const seen = await visit("/?ride=prairie-20-boxcar", async (refusal) => {
+        const start = studio.dashboard()
+        studio.refuseAudio(refusal)
+        await studio.keyDown("Digit4")
+        await studio.wait(3000)
+        const waiting = studio.dashboard()
+        studio.refuseAudio(null)
+        await studio.tap("h1")
+        await studio.wait(1800)
+        return { start, waiting, after: studio.dashboard(), sounds: studio.sounds() }
+      }, refusal)
+
+      const notices = ["Tap or press a key for sound"]
+      assert.deepEqual(seen.waiting, { notch: "4", speed: "0", rails: seen.start.rails, notices })
+      assert.deepEqual(seen.after.notices, [])
+      assert.deepEqual(seen.sounds.map(({ voice }) => voice), [0, 1, 0, 1])
+      for (const [i, feet] of [8, 24, 32, 48].entries()) {
+        assertNear(seen.sounds[i].time, secondsToGo(feet, 4) + lagSeconds, 0.001, `clack ${i}'s time`)
+      }
+    })
+  }
+
+  await test("a ride whose sound is stopped and restarted has the clacks of any other", async () => {
+    const ride = (stoppedMs) => visit(busy.address, async (stoppedMs) => {
       await studio.keyDown("Digit8")
-      await studio.wait(1000)
-      studio.interruptAudio()
-      await studio.wait(2000)
-      await studio.keyDown("Digit8")
+      await studio.wait(3000)
+      if (stoppedMs > 0) studio.interruptAudio()
+      await studio.wait(stoppedMs)
+      await studio.keyDown("KeyZ")
       await studio.wait(1000)
       return studio.sounds()
+    }, stoppedMs)
+
+    const stopped = await ride(2000)
+    assert.equal(stopped.length, crossings(busy, 4).length)
+    assert.deepEqual(stopped, await ride(0))
+  })
+
+  await test("with no Web Audio the train rides in silence, and the page says why", async () => {
+    const { speed, notices } = await visit("/#no-web-audio", async () => {
+      await studio.tap(".start")
+      await studio.wait(2000)
+      return studio.dashboard()
     })
 
-    const due = crossings(busy, 4).filter(({ time }) => time <= 1 || time > 3)
-    assert.equal(sounds.length, due.length)
-    assertNear(sounds.at(-1).time, due.at(-1).time - 2 + lagSeconds, 0.001, "the last clack's time")
+    assert.deepEqual({ speed, notices }, { speed: "24", notices: ["This browser can't play sound"] })
   })
 
   await test("the sound has a strike at each clack, louder if it's nearer, and no other", async () => {

@@ -10,6 +10,7 @@ globalThis.studio = (() => {
   let audioStepMs = 0
   let isAudioStalled = false
   let isAudioRunning = false
+  let refusal = null
   let context = null
   let lastFrameId = 0
   const frameCallbacks = new Map()
@@ -32,8 +33,14 @@ globalThis.studio = (() => {
     get state() { return isAudioRunning ? "running" : "suspended" }
     get baseLatency() { return audioStepMs / 1000 }
     get currentTime() { return (audioMs - (audioStepMs ? audioMs % audioStepMs : 0)) / 1000 }
-    async resume() { isAudioRunning = true }
+    async resume() {
+      if (refusal === "never answers") await new Promise(() => {})
+      if (refusal === "rejects") throw new DOMException("Not now", "InvalidStateError")
+      isAudioRunning = true
+    }
   }
+
+  if (location.hash === "#no-web-audio") delete window.AudioContext
 
   const { connect } = AudioNode.prototype
   AudioNode.prototype.connect = function (target, ...rest) {
@@ -78,6 +85,26 @@ globalThis.studio = (() => {
     async ready() { while (!document.querySelector("main")) await frame(0) },
     keyDown: (code) => key("keydown", code),
     keyUp: (code) => key("keyup", code),
+
+    async tap(selector) {
+      const element = document.querySelector(selector)
+      for (const type of ["pointerdown", "pointerup", "click"]) {
+        element.dispatchEvent(new PointerEvent(type, { bubbles: true, pointerType: "touch" }))
+      }
+
+      await settle()
+    },
+
+    // The throttle, the speed, how far the rails have slid, and anything that's said about sound.
+    dashboard: () => ({
+      notch: document.querySelector("#throttle").value,
+      speed: document.querySelector("#speed").textContent,
+      rails: document.querySelector("#rails").getAttribute("transform"),
+      notices: document.body.innerText.split("\n").filter((line) => /sound|wrong/i.test(line)),
+    }),
+
+    // Has a request for sound fail in this way, or succeed if it's null.
+    refuseAudio(how) { refusal = how },
 
     // Has the audio clock read in steps, as a real one does.
     coarsenAudioClock(stepMs) { audioStepMs = stepMs },
