@@ -1,9 +1,10 @@
-import ./speaker { Chime, Hit, Speaker }
+import ./speaker { Chime, Hit, Sound, Speaker }
 
 // A speaker that makes no sound. A test reads the calls that it was given.
 pub data Listener {}
 
 pub Listener is Speaker {
+  fn sound(self) -> Sound { :running }
   fn wake(self) {}
   fn play(self, _hits: [Hit], _now: Int) {}
   fn allow(self, ms: Size, _now: Int) -> Size { ms }

@@ -29,6 +29,11 @@ pub fn play_stretch(
 
   claim journey.time == old journey.time + ms
 
+  // Wherever the browser can play sound, the train moves only while that's running.
+  claim if journey != old journey {
+    last Speaker.sound returned :running or last Speaker.sound returned :missing
+  }
+
   // The speaker is given them all, once, and nothing else.
   claim Speaker.play.calls.size == Int(not result.is_empty())
   claim every call in Speaker.play.calls {

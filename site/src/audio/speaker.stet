@@ -13,7 +13,12 @@ pub table Chime | note: Str | hertz: F64 | key_cap: Str {
   high          | "D♯5"     | 622.3      | "G"
 }
 
+// Sound that hasn't been started yet is stopped. It's missing in a browser that has no Web Audio.
+pub type Sound = running | stopped | missing
+
 pub port Speaker {
+  sound() -> Sound
+
   // A browser allows sound only if it's started during a click or a key press.
   wake()
 

@@ -2,7 +2,7 @@
 import browser
 import ../rules/stock { Vehicle }
 import ./horn { Blast }
-import ./speaker { Chime, Hit, Speaker }
+import ./speaker { Chime, Hit, Sound, Speaker }
 import ./timing { AudioClock }
 import ./voices
 
@@ -19,11 +19,17 @@ var blasts = Map<Chime, Blast>()
 pub data WebSpeaker {}
 
 pub WebSpeaker is Speaker {
+  fn sound(self) -> Sound { check_sound() }
   fn wake(self) { start_audio() }
   fn play(self, hits: [Hit], now: Int) { book(hits, now) }
   fn allow(self, ms: Size, now: Int) -> Size { pace(ms, now) }
   fn set_horn(self, chimes: [Chime]) { sound_only(chimes) }
   fn hiss(self) { vent_brake() }
+}
+
+fn check_sound() -> Sound {
+  if @built is some(rig) and rig.is_running() { return :running }
+  if window.supports("AudioContext") { :stopped } else { :missing }
 }
 
 // A resume that the browser didn't allow never ends, so it mustn't block the next.
