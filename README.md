@@ -8,6 +8,8 @@ A web page where a train is the drum kit. Each axle clacks as it crosses a rail 
 - **Sound the horn** with H, or play its five chimes with A, S, D, F and G. Every control is on the screen too.
 - **Fill the pattern book.** It has sixteen feels. Press one to hear it, or make it yourself to earn its stamp.
 
+While the browser has the sound stopped, or hasn't yet started it, the train waits, and the controls still take their settings. After half a second the page says "Tap or press a key for sound". A tap anywhere or any key asks for the sound, and the train goes on from where it was.
+
 While you listen to an example, your own setup (cars, track and seat) is set aside, and *Back to my train* brings it back. Change the example's cars or track and it's yours too. The button then reads *My other train*, and swaps the two. Just one setup is kept aside: pressing an example while a setup of yours is showing puts that one aside instead.
 
 The page's address holds both setups, so they outlast a reload. *Copy link* shares the train that's showing. Stamps stay in your browser.
@@ -20,7 +22,6 @@ It's written in Stet, whose pages are experimental. It has been tried only in Ch
 
 ## Questions for the owner
 
-2. **Should the train wait for the sound to start?** It rides on while the browser has the sound stopped, which is an exception to "exactly once". If your first touch on a phone drags the throttle, you hear nothing until you lift your finger. If the train waited, the throttle would seem dead for that long.
 3. **Should one rhythm always have one name?** A tie goes to the axle that's nearer the front, so `?ride=coast-20-logs-tanker-tanker` is a Polka and `?ride=coast-20-hopper-ore-ore-logs` a Gallop, though they clack out the same loop. That affects 3,492 of the 187,245 trains and tracks. Letting the earlier pattern win would end it, and rename some trains.
 4. **Should a name need one clack for each note?** Each only has to be near some other, and the staff shows the named pattern, with the real clacks as dots below it. So `?ride=coast-20-hopper-coach-diner-diner-diner` is a Straight of 8 notes, with clacks at 23 places. Eight trains get a note too many, such as `?ride=coast-20-boxcar-caboose-logs-boxcar`. A stricter rule would leave more trains with no name.
 5. **Should keys go by their letters?** They go by their places on a QWERTY keyboard, which keeps the chimes in a row. So the printed hints are wrong for A on AZERTY, and for most keys on Dvorak.
@@ -29,9 +30,9 @@ It's written in Stet, whose pages are experimental. It has been tried only in Ch
 
 **Each axle sounds exactly once for each joint that it crosses.**
 
-- *Proved:* A train lists each of its vehicles' axles once, in its right place. Any stretch of a ride gives one clack for each axle and each joint that it reached, and no others, whatever the throttle and brake are doing. The speaker is handed each of those clacks once, and no other code can hand it any.
-- *Only tested:* That the page joins its stretches end to end, with the train and track that you chose, and that the speaker books each clack with Web Audio.
-- *One exception:* While the browser has the sound stopped, or hasn't yet started it, the train rides on in silence.
+- *Proved:* A train lists each of its vehicles' axles once, in its right place. Any stretch of a ride gives one clack for each axle and each joint that it reached, and no others, whatever the throttle and brake are doing. The speaker is handed each of those clacks once, and no other code can hand it any. While the speaker says that its sound is stopped, the train keeps its place and speed.
+- *Only tested:* That the page joins its stretches end to end, with the train and track that you chose. That the speaker says so just when the browser has the sound stopped or not yet started, and that it books each clack with Web Audio.
+- *One exception:* In a browser with no Web Audio the train rides in silence, and the page says "This browser can't play sound".
 
 **Distances are whole units, and another steady speed alters only the tempo.** Cars, axles, rails and the seat are in whole feet, and the train's progress is a whole number of far smaller units.
 
@@ -53,7 +54,7 @@ It's written in Stet, whose pages are experimental. It has been tried only in Ch
 - *Proved:* Changing the cars, the track or the seat leaves it as it was, and so does going from one example to another. The button shows it, and neither loses a setup of yours nor makes an example yours. Pressing an example sets aside the setup of yours that was showing.
 - *Only tested:* That each control uses its rule, the button's words, and keeping both setups in the address.
 
-The controls, the pictures, the horn, links and stamps are only tested. No rule rests on a check at run time. What's proved about the whole page takes it that Stet's vars and views work as documented.
+The controls, the pictures, the horn, asking for sound, links and stamps are only tested. No rule rests on a check at run time. What's proved about the whole page takes it that Stet's vars and views work as documented.
 
 The proofs and the page tests stop at the `Speaker` port. Past it, site/test/web_audio.mjs drives the built page in Chromium, on clocks of its own. It checks each clack that's booked, and renders the sound to check its strikes, the horn's pitches and clipping. No test hears a real sound card.
 
@@ -66,7 +67,6 @@ The proofs and the page tests stop at the `Speaker` port. Past it, site/test/web
 - The brake overrides the throttle while it's held, and the train pulls away again afterward.
 - The clacks and the picture run a tenth of a second behind the controls, which keeps the beat even. If the page stalls for longer, so does the train, as it can when a slow device changes cars.
 - If the sound device sticks, the train waits for it. The device's own delay isn't made up for, so on a slow one the sound trails the picture.
-- Clacks that pass while the sound is stopped aren't saved up, since they'd all sound at once.
 - The address takes the seat once it has rested for 0.4 seconds, and every other change at once.
 - A hidden tab plays on, unless the browser slows its timers.
 

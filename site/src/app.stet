@@ -17,13 +17,7 @@ claim never uses Speaker.play except [playing.play_stretch]
 claim never uses ride.Ride.advance except [playing.play_stretch]
 
 view Page() {
-  // A finger is allowed to start sound only as it lifts.
-  <main
-    class="dark"
-    on.keydown={keys.press(event)}
-    on.keyup={keys.release(event)}
-    on.pointerup={Speaker.wake()}
-  >
+  <main class="dark" on.keydown={keys.press(event)} on.keyup={keys.release(event)}>
     <Scene/>
     <Cab/>
     <div class="desk">

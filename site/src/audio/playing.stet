@@ -7,7 +7,8 @@ import ../rules/speed { Controls }
 import ../rules/train { Axle }
 import ./speaker { Hit, Speaker }
 
-// Lets time pass, sounds the clacks that it brings, and returns them for the pictures.
+// Lets time pass, sounds the clacks that it brings, and returns them for the pictures. While the
+// sound is stopped, the train waits.
 pub fn play_stretch(
   edit journey: Ride,
   ms: Size,
@@ -27,12 +28,13 @@ pub fn play_stretch(
       and every clack in result { ride.is_on_time(clack, chosen.train.axles(), old journey) }
   }
 
-  claim journey.time == old journey.time + ms
-
   // Wherever the browser can play sound, the train moves only while that's running.
   claim if journey != old journey {
     last Speaker.sound returned :running or last Speaker.sound returned :missing
   }
+
+  // Nothing else holds it up.
+  claim last Speaker.sound returned :stopped or journey.time == old journey.time + ms
 
   // The speaker is given them all, once, and nothing else.
   claim Speaker.play.calls.size == Int(not result.is_empty())
@@ -45,6 +47,8 @@ pub fn play_stretch(
   claim before Speaker.play(hits, _) {
     every hit in hits { 0.08 <= hit.volume <= 1.0 }
   }
+
+  if Speaker.sound() == :stopped { return [] }
 
   axles = chosen.train.axles()
   clacks = journey.advance(ms, controls, axles, chosen.track)

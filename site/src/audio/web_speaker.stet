@@ -32,21 +32,18 @@ fn check_sound() -> Sound {
   if window.supports("AudioContext") { :stopped } else { :missing }
 }
 
-// A resume that the browser didn't allow never ends, so it mustn't block the next.
+// A resume that the browser didn't allow may never end, so it mustn't block the next. If it fails
+// instead, the sound stays stopped, and the driver asks for another tap.
 action start_audio() {
   restart if running
 
   if @built is none and window.supports("AudioContext") { @built = build_rig() }
   rig = @built else return
-  if not rig.is_running() { await rig.context.resume() }
+  if not rig.is_running() { await rig.context.resume() catch _ {} }
 }
 
 fn book(hits: [Hit], now: Int) {
   rig = @built else return
-
-  // What was booked on a stopped clock would all sound together when it started.
-  if not rig.is_running() { return }
-
   first = hits.min_by(hit => hit.time) else return
   offset = timing.clock_offset(@clock_offset, first.time, now, rig.clock())
   @clock_offset = offset
@@ -58,10 +55,6 @@ fn book(hits: [Hit], now: Int) {
 
 fn pace(ms: Size, now: Int) -> Size {
   rig = @built else return ms
-
-  // While the sound is stopped the train rides on, so the clocks are matched afresh afterward.
-  if not rig.is_running() { @clock_offset = none }
-
   offset = @clock_offset else return ms
   timing.allowed_ms(ms, offset, now, rig.clock())
 }

@@ -26,7 +26,7 @@ var flashes = List<Flash>()
 pub var travel = 0.0
 
 live controls = Controls { notch: @notch, is_braking: hands.is_held(:brake) }
-live is_running = @journey.speed > 0 or @controls.steady_speed() > 0 or not @flashes.is_empty()
+pub live is_running = @journey.speed > 0 or @controls.steady_speed() > 0 or not @flashes.is_empty()
 
 pub fn set_throttle(next: Notch) {
   Speaker.wake()

@@ -1,5 +1,5 @@
-import test_tabs { open_tab, wait }
-import ../audio/listener { Listener }
+import test_tabs { BrowserTab, css, open_tab, wait }
+import ../audio/listener { Listener, interrupted }
 import ../audio/speaker { Hit }
 
 with test_tabs, Speaker = Listener {}
@@ -159,4 +159,26 @@ test "time spent standing gives the train no head start" {
   expect heard().is_empty()
   wait(40ms)
   expect heard().size == 1
+}
+
+fn speed_and_place(tab: BrowserTab) -> (List<Text>, Text?) {
+  (tab.texts(css("#speed")), tab.attribute(css("#rails"), "transform"))
+}
+
+test "a waiting train keeps its place and speed, and then obeys the controls that were set"
+    with Speaker = interrupted(2s, 5s) {
+  tab = open_tab("/")
+  tab.press("3")
+  wait(2100ms)
+  stopped = speed_and_place(tab)
+  expect stopped.0 == ["24"] and heard().size == 4
+  tab.type("Throttle", "6")
+  wait(3s)
+  expect speed_and_place(tab) == stopped and heard().size == 4
+  expect tab.value("Throttle") == "6"
+  tab.press("z")
+  wait(1100ms)
+  expect tab.texts(css("#speed")) == ["48"]
+  expect heard()[..8].map(hit => hit.volume)
+    == [0.7272, 0.3809, 0.7272, 0.5333, 0.7272, 0.3809, 0.7272, 0.5333]
 }

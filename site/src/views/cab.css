@@ -21,7 +21,22 @@ p { color: var(--faint); font-size: 0.8rem; }
   white-space: normal;
 }
 
-.throttle { display: grid; flex: 3 1 12rem; }
+.throttle { position: relative; display: grid; flex: 3 1 12rem; }
+
+.notice {
+  padding-block: 0.1rem;
+  border-radius: 0.4rem;
+  background: var(--brass);
+  color: var(--ink);
+  font-size: 0.8rem;
+  font-weight: 700;
+  text-align: center;
+  white-space: nowrap;
+}
+
+/* This takes the heading's place, so the throttle doesn't move under the finger that's on it. */
+.plea { position: absolute; inset: -0.15rem 0 auto; }
+.throttle:has(.plea) header { opacity: 0; }
 
 .throttle input {
   width: 100%;

@@ -1,6 +1,7 @@
 // The driver's controls and gauges.
 import ../audio/speaker { Chime }
 import ../rules/speed { one_mph, top_notch }
+import ../state/audibility
 import ../state/depot
 import ../state/driver
 import ../state/hands { Lever }
@@ -40,6 +41,12 @@ view Throttle() {
     <div class="notches" aria-hidden="true">
       for notch in 0..=top_notch {
         <span class.current={notch == driver.notch}>"{notch}"</span>
+      }
+    </div>
+    <div role="status">
+      if audibility.is_missing { <div class="notice">"This browser can't play sound"</div> }
+      if audibility.needs_tap {
+        <div class="notice plea">"Tap or press a key for sound"</div>
       }
     </div>
   </div>
