@@ -200,6 +200,20 @@ await withSite(process.env.SITE, preload, async (visit) => {
     }
   })
 
+  await test("the axle under the seat is the loudest, though the tanker's is 12 feet away", async () => {
+    const due = crossings({ rail: 48, axles: [8, 32, 44, 56, 68].map((offset) => ({ offset })) }, 1.68)
+    const decibels = await visit("/?ride=prairie-32-tanker", async () => {
+      await studio.keyDown("Digit8")
+      await studio.wait(1680)
+      return studio.loudnesses()
+    })
+
+    assert.equal(decibels.length, 5)
+    const [underSeat] = decibels.splice(due.findIndex(({ offset }) => offset === 32), 1)
+    const lead = underSeat - Math.max(...decibels)
+    assert.ok(lead >= 1.5, `it leads by ${lead} dB`)
+  })
+
   const chimes = { KeyA: 311.1, KeyS: 370, KeyD: 415.3, KeyF: 493.9, KeyG: 622.3 }
   for (const code of [...Object.keys(chimes), "KeyH"]) {
     await test(`${code} sounds its own pitches, until it's let go`, async () => {

@@ -63,6 +63,32 @@ globalThis.studio = (() => {
       routes(next, gain * (node.gain?.value ?? 1), node.pan?.value ?? pan))
   }
 
+  // The A curve of IEC 61672, as a ratio of amplitudes.
+  function aWeight(hertz) {
+    const pole = (at) => hertz ** 2 + at ** 2
+    const below = pole(20.6) * Math.sqrt(pole(107.7) * pole(737.9)) * pole(12194)
+    return (12194 ** 2 * hertz ** 4) / below
+  }
+
+  // The power at each multiple of 5 Hz is found by Goertzel's recurrence.
+  function aWeightedEnergy(samples) {
+    let energy = 0
+    for (let hertz = 5; hertz < sampleRate / 2; hertz += 5) {
+      const turn = 2 * Math.cos((2 * Math.PI * hertz) / sampleRate)
+      let last = 0
+      let older = 0
+      for (const sample of samples) {
+        const next = sample + turn * last - older
+        older = last
+        last = next
+      }
+
+      energy += (last ** 2 + older ** 2 - turn * last * older) * aWeight(hertz) ** 2
+    }
+
+    return energy
+  }
+
   // Lets the page finish what an event or a frame began.
   const settle = () => scheduler.postTask(() => {}, { priority: "background" })
 
@@ -128,6 +154,10 @@ globalThis.studio = (() => {
       return starts.flatMap(({ source, time }, i) =>
         routes(source).map((route) => ({ time, voice: voices.indexOf(tones[i]), ...route })))
     },
+
+    // The A-weighted energy of each of those sounds by itself, in decibels.
+    loudnesses: () => starts.flatMap(({ source }) => routes(source).map(({ gain }) =>
+      10 * Math.log10(gain ** 2 * aWeightedEnergy(source.buffer.getChannelData(0))))),
 
     // Renders all that was played. The result measures the sound between two times, in seconds.
     async record() {
