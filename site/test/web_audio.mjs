@@ -214,6 +214,22 @@ await withSite(process.env.SITE, preload, async (visit) => {
     assert.ok(lead >= 1.5, `it leads by ${lead} dB`)
   })
 
+  await test("from a seat over its axle, each kind of vehicle is within 1 dB of the others", async () => {
+    // On these rails and at this speed, no other clack overlaps that of a vehicle's first axle.
+    const rides = ["8", "44-tanker", "48-boxcar", "44-ore", "48-caboose", "50-logs", "48-hopper", "50-coach", "48-diner"]
+    const decibels = []
+    for (const ride of rides) {
+      decibels.push(await visit(`/?ride=summit-${ride}`, async (time) => {
+        await studio.keyDown("Digit1")
+        await studio.wait(5000, 100)
+        return (await studio.record()).loudness(time, time + 0.2)
+      }, secondsToGo(parseInt(ride), 1) + lagSeconds))
+    }
+
+    const span = Math.max(...decibels) - Math.min(...decibels)
+    assert.ok(span <= 1, `they span ${span} dB: ${decibels}`)
+  })
+
   const chimes = { KeyA: 311.1, KeyS: 370, KeyD: 415.3, KeyF: 493.9, KeyG: 622.3 }
   for (const code of [...Object.keys(chimes), "KeyH"]) {
     await test(`${code} sounds its own pitches, until it's let go`, async () => {

@@ -15,6 +15,46 @@ test "each kind of vehicle has its own tone" {
   for i, samples in clacks { expect not clacks[..i].has(samples) }
 }
 
+// The A curve of IEC 61672, which is how the ear weighs a pitch, as a ratio of powers.
+fn a_weight(hertz: F64) -> F64 {
+  square = hertz * hertz
+  poles = [20.6, 107.7, 737.9, 12_194.0].map(pole => square + pole * pole)
+  gain =
+    12_194.0 * 12_194.0 * square * square / (poles[0] * (poles[1] * poles[2]).sqrt() * poles[3])
+  gain * gain
+}
+
+fn decibels(power: F64) -> F64 { 10.0 * power.log10() }
+
+test "the curve has the standard's values" {
+  (hertz, weight) = each((63.0, -26.2), (250.0, -8.6), (4000.0, 1.0), (16_000.0, -6.7))
+  expect decibels(a_weight(hertz) / a_weight(1000.0)).is_near(weight, 0.1)
+}
+
+// Adds up the spectrum, finding the power at each pitch by Goertzel's recurrence.
+fn a_weighted_energy(samples: [F32]) -> F64 {
+  var total = 0.0
+  for bin in 1..samples.size / 2 {
+    cycles = F64(bin) / F64(samples.size)
+    turn = 2.0 * (tau * cycles).cos()
+    var last = 0.0, older = 0.0
+    for sample in samples { (last, older) = (F64(sample) + turn * last - older, last) }
+
+    power = last * last + older * older - turn * last * older
+    total += power * a_weight(cycles * F64(sample_rate))
+  }
+
+  total
+}
+
+test "every kind of vehicle is within 1 dB of every other, to the ear" {
+  set_time_limit(120s)
+  levels = Vehicle.all.map(vehicle => decibels(a_weighted_energy(clack(vehicle))))
+  for level in levels {
+    for other in levels { expect level - other <= 1.0 }
+  }
+}
+
 test "the brake's hiss never clips, and has died away by its end" {
   samples = hiss()
   expect samples.all(sample => -1.0 <= sample <= 1.0)

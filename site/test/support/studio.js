@@ -169,6 +169,10 @@ globalThis.studio = (() => {
       return {
         peak: (from, to) => Math.max(highest(stretch(0, from, to)), highest(stretch(1, from, to))),
 
+        // The A-weighted energy of both channels, in decibels.
+        loudness: (from, to) =>
+          10 * Math.log10(aWeightedEnergy(stretch(0, from, to)) + aWeightedEnergy(stretch(1, from, to))),
+
         // The amplitude at one pitch.
         strength(hertz, from, to) {
           const samples = stretch(0, from, to)
