@@ -47,7 +47,7 @@ It's written in Stet, whose pages are experimental. It has been tried only in Ch
 **Nearer axles are louder.**
 
 - *Proved:* From any seat on any train, a nearer axle gets a higher volume than a further one, and none gets less than 8% of full volume. Each clack is handed to the speaker with its own axle's volume and vehicle. The seat is always on the train. The rule for changing the cars or the track keeps its distance from the front, unless the train gets too short.
-- *Only tested:* That the yard uses that rule, that Web Audio is given that volume, the side that a clack comes from, and that each kind of vehicle has its own tone. Some tones are fuller than others, so between two kinds of vehicle, a slightly further axle can sound the louder.
+- *Only tested:* That the yard uses that rule, that Web Audio is given that volume, the side that a clack comes from, and that each kind of vehicle has its own tone. That at equal distances, all nine kinds are within 1 dB of one another by A-weighted energy, and that nothing clips. So between two kinds, an axle is sure to sound the louder only if it's nearer by more than 1 dB's worth.
 
 **The setup that you set aside is never lost by changing an example, swapping or reloading.**
 

@@ -8,25 +8,26 @@ pub const sample_rate = 44_100
 const clack_samples = sample_rate / 5
 
 // The pitches are in hertz, and `ring_time` is the seconds in which the ring fades to about a
-// third.
-data Voice { thump: F64, ring: F64, ring_time: F64, grit: F64 }
+// third. The ear hears some tones better than others, so each has the `peak` that gives it the same
+// A-weighted energy as the engine's. A voice that's retuned needs a new one.
+data Voice { thump: F64, ring: F64, ring_time: F64, grit: F64, peak: F64 }
 
 table voice_of(vehicle: Vehicle) -> Voice {
-  :engine  => Voice { thump: 62.0, ring: 311.0, ring_time: 0.022, grit: 0.5 }
-  :tanker  => Voice { thump: 139.0, ring: 622.0, ring_time: 0.055, grit: 0.4 }
-  :boxcar  => Voice { thump: 117.0, ring: 466.0, ring_time: 0.02, grit: 0.9 }
-  :ore     => Voice { thump: 156.0, ring: 831.0, ring_time: 0.016, grit: 1.3 }
-  :caboose => Voice { thump: 185.0, ring: 932.0, ring_time: 0.024, grit: 0.6 }
-  :logs    => Voice { thump: 104.0, ring: 740.0, ring_time: 0.014, grit: 0.3 }
-  :hopper  => Voice { thump: 92.0, ring: 415.0, ring_time: 0.03, grit: 1.4 }
-  :coach   => Voice { thump: 78.0, ring: 554.0, ring_time: 0.018, grit: 0.7 }
-  :diner   => Voice { thump: 208.0, ring: 1245.0, ring_time: 0.035, grit: 0.8 }
+  :engine  => Voice { thump: 62.0, ring: 311.0, ring_time: 0.022, grit: 0.5, peak: 1.0 }
+  :tanker  => Voice { thump: 139.0, ring: 622.0, ring_time: 0.055, grit: 0.4, peak: 0.57 }
+  :boxcar  => Voice { thump: 117.0, ring: 466.0, ring_time: 0.02, grit: 0.9, peak: 0.81 }
+  :ore     => Voice { thump: 156.0, ring: 831.0, ring_time: 0.016, grit: 1.3, peak: 0.78 }
+  :caboose => Voice { thump: 185.0, ring: 932.0, ring_time: 0.024, grit: 0.6, peak: 0.56 }
+  :logs    => Voice { thump: 104.0, ring: 740.0, ring_time: 0.014, grit: 0.3, peak: 0.91 }
+  :hopper  => Voice { thump: 92.0, ring: 415.0, ring_time: 0.03, grit: 1.4, peak: 0.79 }
+  :coach   => Voice { thump: 78.0, ring: 554.0, ring_time: 0.018, grit: 0.7, peak: 0.9 }
+  :diner   => Voice { thump: 208.0, ring: 1245.0, ring_time: 0.035, grit: 0.8, peak: 0.575 }
 }
 
 // A struck steel bar rings at these multiples of its lowest pitch.
 const overtones = [1.0, 2.76, 5.4]
 
-// The samples of one clack, whose peak is 1.
+// The samples of one clack.
 pub fn clack(vehicle: Vehicle) -> List<F32> {
   voice = voice_of(vehicle)
   var rng = random.new(1), noise = 0.0, samples = List<F64>()
@@ -39,8 +40,8 @@ pub fn clack(vehicle: Vehicle) -> List<F32> {
     samples.push((thump(voice, time) + ring(voice, time) + grit) * edge_fade(index))
   }
 
-  peak = samples.map(sample => sample.abs()).max() else panic("a clack has samples")
-  samples.map(sample => F32(sample / peak))
+  highest = samples.map(sample => sample.abs()).max() else panic("a clack has samples")
+  samples.map(sample => F32(voice.peak * sample / highest))
 }
 
 // The pitch starts high and drops at once, as a drum skin's does.

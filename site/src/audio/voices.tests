@@ -1,4 +1,5 @@
 fn energy(samples: [F32]) -> F64 { samples.sum(sample => F64(sample) * F64(sample)) }
+fn peak(samples: [F32]) -> F64 { samples.map(sample => F64(sample).abs()).max() else 0.0 }
 
 test "a clack is one strike that dies away, and never clips" {
   samples = clack(each(Vehicle.all))
@@ -6,13 +7,27 @@ test "a clack is one strike that dies away, and never clips" {
   expect samples.first() == 0.0 and samples.last() == 0.0
 
   stretches = samples.chunks(sample_rate / 40).map(stretch => energy(stretch))
-  expect stretches[0] > 30.0
+  expect stretches[0] > 30.0 * peak(samples) * peak(samples)
   for i in 1..stretches.size { expect stretches[i] < stretches[i - 1] }
+}
+
+test "the clacks are as loud as they can be without clipping" {
+  expect Vehicle.all.map(vehicle => peak(clack(vehicle))).max() == 1.0
+}
+
+// This is 1 for two sounds that differ only in volume.
+fn likeness(a: [F32], b: [F32]) -> F64 {
+  var product = 0.0
+  for i, sample in a { product += F64(sample) * F64(b[i]) }
+
+  product.abs() / (energy(a) * energy(b)).sqrt()
 }
 
 test "each kind of vehicle has its own tone" {
   clacks = Vehicle.all.map(vehicle => clack(vehicle))
-  for i, samples in clacks { expect not clacks[..i].has(samples) }
+  for i, samples in clacks {
+    for other in clacks[..i] { expect likeness(samples, other) < 0.5 }
+  }
 }
 
 // The A curve of IEC 61672, which is how the ear weighs a pitch, as a ratio of powers.
