@@ -44,6 +44,24 @@ test "the bar starts at the axle that plays the pattern's first note" {
   expect tab.count(css(".score .head")) == 3 and tab.count(css(".score .beam")) == 3
 }
 
+test "two trains that clack out the same loop have the same name" {
+  tab = open_tab("/?ride=coast-20-hopper-ore-ore-logs")
+  expect tab.texts(css("#feel")) == ["Gallop"]
+  tab.visit("/?ride=coast-20-logs-tanker-tanker")
+  expect tab.texts(css("#feel, .tracks [aria-pressed=true] small")) == ["Gallop", "Gallop"]
+  expect tab.name_of(css(".score > svg"))
+    == "Clacks at 0, 12, 14, 20, 32, 36, 38, 44, 52, 60 feet into the bar"
+}
+
+test "a tie goes to the feel that's earlier in the book, in a forecast too" {
+  (ride, car, feel) =
+    each(("coast-20-logs", "Hopper", "Cinquillo"), ("summit-20-coach", "Coach", "Shuffle"))
+  tab = open_tab("/?ride={ride}")
+  expect tab.texts(css("[aria-label='Couple {car}'] small")) == [feel]
+  tab.click("Couple {car}")
+  expect tab.texts(css("#feel")) == [feel]
+}
+
 test "a near miss says how far off it is" {
   tab = open_tab("/")
   tab.click("Uncouple car 1, Boxcar")
