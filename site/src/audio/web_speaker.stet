@@ -39,7 +39,9 @@ action start_audio() {
 
   if @built is none and window.supports("AudioContext") { @built = build_rig() }
   rig = @built else return
-  if not rig.is_running() { await rig.context.resume() catch _ {} }
+  if not rig.is_running() {
+    await rig.context.resume() catch _ {}
+  }
 }
 
 fn book(hits: [Hit], now: Int) {
