@@ -16,6 +16,12 @@ pub fn name_feel(train: Train, track: Track) -> Fit? {
   claim if result is some(fit) { is_true_fit(fit, patterns.stored, train.axles(), track) }
   claim is_unbeaten(result, patterns.stored, train.axles(), track)
 
+  // In a tie the earlier pattern wins, and only then the downbeat that's nearer the nose.
+  claim if result is some(fit) {
+    has_earliest_pattern(fit, patterns.stored, train.axles(), track)
+      and has_earliest_downbeat(fit, train.axles(), track)
+  }
+
   // Every axle is near a note of the named pattern, and every note has an axle near it.
   claim if result is some(fit) { is_played_by(fit, train.axles(), track) }
 
@@ -26,6 +32,9 @@ pub fn name_feel(train: Train, track: Track) -> Fit? {
 fn closest_fit(stored: [Pattern], axles: [Axle], track: Track) -> Fit? {
   claim if result is some(fit) { is_true_fit(fit, stored, axles, track) }
   claim is_unbeaten(result, stored, axles, track)
+  claim if result is some(fit) {
+    has_earliest_pattern(fit, stored, axles, track) and has_earliest_downbeat(fit, axles, track)
+  }
 
   var best: Fit? = none
   for axle in axles {
@@ -50,7 +59,7 @@ fn ticks_of(axles: [Axle], bar: Bar) -> List<Tick> {
 
 // How far apart two rhythms are, which is the furthest that a note of either is from the other's.
 fn distance(clacks: [Tick], notes: [Tick]) -> Int {
-  claim result >= 0
+  claim 0 <= result <= ticks_per_bar
 
   // Every clack is that near to a note, and every note to a clack. They needn't pair off, so one
   // clack may stand for two notes, or several for one.
@@ -62,6 +71,7 @@ fn distance(clacks: [Tick], notes: [Tick]) -> Int {
 }
 
 fn furthest_gap(ticks: [Tick], others: [Tick]) -> Int {
+  claim result <= ticks_per_bar
   claim every reach in 0..ticks_per_bar { (result <= reach) == are_near(ticks, others, reach) }
 
   var furthest = 0
@@ -71,6 +81,7 @@ fn furthest_gap(ticks: [Tick], others: [Tick]) -> Int {
 }
 
 fn nearest_gap(tick: Tick, others: [Tick]) -> Int {
+  claim result <= ticks_per_bar
   claim every reach in 0..ticks_per_bar { (result <= reach) == is_near(tick, others, reach) }
 
   var nearest = ticks_per_bar
@@ -119,8 +130,111 @@ spec fn is_unbeaten(best: Fit?, stored: [Pattern], axles: [Axle], track: Track) 
   }
 }
 
+// Whether every pattern that's stored before the fit's is further off, from any downbeat.
+spec fn has_earliest_pattern(fit: Fit, stored: [Pattern], axles: [Axle], track: Track) -> Bool {
+  any place in 0..stored.size {
+    stored[place] == fit.pattern and every earlier in 0..place {
+      every axle in axles {
+        miss_of(stored[earlier], axles, track, axle.offset) > fit.miss
+      }
+    }
+  }
+}
+
+// Whether the fit's pattern is further off from every axle that's ahead of its downbeat.
+spec fn has_earliest_downbeat(fit: Fit, axles: [Axle], track: Track) -> Bool {
+  any place in 0..axles.size {
+    axles[place].offset == fit.downbeat and every earlier in 0..place {
+      miss_of(fit.pattern, axles, track, axles[earlier].offset) > fit.miss
+    }
+  }
+}
+
 spec fn is_played_by(fit: Fit, axles: [Axle], track: Track) -> Bool {
   clacks = ticks_of(axles, Bar { track, downbeat: fit.downbeat })
   reach = ticks_per_bar / 32
   are_near(clacks, fit.pattern.notes, reach) and are_near(fit.pattern.notes, clacks, reach)
+}
+
+// Two trains that clack out the same loop have the same name, wherever each one's bar is begun, and
+// even if their rails differ.
+pub proof fn same_loop_has_same_name(one: Train, one_bar: Bar, other: Train, other_bar: Bar) {
+  require is_within(one.axles(), one_bar, other.axles(), other_bar)
+  require is_within(other.axles(), other_bar, one.axles(), one_bar)
+  claim name_feel(one, one_bar.track)?.pattern == name_feel(other, other_bar.track)?.pattern
+
+  prove every pattern in patterns.stored {
+    can_match(pattern, one.axles(), one_bar.track, other.axles(), other_bar.track)
+      and can_match(pattern, other.axles(), other_bar.track, one.axles(), one_bar.track)
+  } by {
+    same_loop_has_same_misses(pattern, one.axles(), one_bar, other.axles(), other_bar)
+    same_loop_has_same_misses(pattern, other.axles(), other_bar, one.axles(), one_bar)
+  }
+}
+
+// Whether one of the others clacks at each place in the bar where one of the axles does.
+spec fn is_within(axles: [Axle], bar: Bar, others: [Axle], other_bar: Bar) -> Bool {
+  every axle in axles {
+    any other in others { bar.tick_of(axle.offset) == other_bar.tick_of(other.offset) }
+  }
+}
+
+// Whether the others can miss the pattern by just as much as the axles do, from any downbeat.
+spec fn can_match(
+  pattern: Pattern,
+  axles: [Axle],
+  track: Track,
+  others: [Axle],
+  other_track: Track,
+) -> Bool {
+  every axle in axles {
+    any other in others {
+      miss_of(pattern, axles, track, axle.offset)
+        == miss_of(pattern, others, other_track, other.offset)
+    }
+  }
+}
+
+proof fn same_loop_has_same_misses(
+  pattern: Pattern,
+  axles: [Axle],
+  bar: Bar,
+  others: [Axle],
+  other_bar: Bar,
+) {
+  require is_within(axles, bar, others, other_bar), is_within(others, other_bar, axles, bar)
+  claim can_match(pattern, axles, bar.track, others, other_bar.track)
+
+  prove every axle in axles {
+    every other in others {
+      if bar.tick_of(axle.offset) == other_bar.tick_of(other.offset) {
+        miss_of(pattern, axles, bar.track, axle.offset)
+          == miss_of(pattern, others, other_bar.track, other.offset)
+      }
+    }
+  } by {
+    if bar.tick_of(axle.offset) == other_bar.tick_of(other.offset) {
+      downbeat_turns_bar(axles, bar, axle.offset)
+      downbeat_turns_bar(others, other_bar, other.offset)
+      same_ticks_are_as_far(
+        ticks_of(axles, Bar { ..bar, downbeat: axle.offset }),
+        ticks_of(others, Bar { ..other_bar, downbeat: other.offset }),
+        pattern.notes,
+      )
+    }
+  }
+}
+
+// Another downbeat moves every clack round the bar by the same number of ticks.
+proof fn downbeat_turns_bar(axles: [Axle], bar: Bar, downbeat: Size) {
+  claim every axle in axles {
+    Bar { ..bar, downbeat }.tick_of(axle.offset)
+      == (bar.tick_of(axle.offset) - bar.tick_of(downbeat)).floor_mod(ticks_per_bar)
+  }
+}
+
+proof fn same_ticks_are_as_far(ticks: [Tick], others: [Tick], notes: [Tick]) {
+  require every tick in ticks { others.has(tick) }
+  require every tick in others { ticks.has(tick) }
+  claim distance(ticks, notes) == distance(others, notes)
 }

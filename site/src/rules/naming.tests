@@ -110,11 +110,11 @@ data Candidate { miss: Int, downbeat: Int, feel: Feel, text: Text }
 fn model_name(train: Train, track: Track) -> Candidate? {
   offsets = train.axles().map(axle => Int(axle.offset))
   var candidates = List<Candidate>()
-  for downbeat in offsets {
-    clacks = offsets.map(offset => (offset - downbeat) * parts / track.rail)
-    for feel in Feel.all {
-      for text in feel.bars {
-        notes = model_notes(text)
+  for feel in Feel.all {
+    for text in feel.bars {
+      notes = model_notes(text)
+      for downbeat in offsets {
+        clacks = offsets.map(offset => (offset - downbeat) * parts / track.rail)
         miss = max(model_miss(clacks, notes), model_miss(notes, clacks))
         candidates.push(Candidate { miss, downbeat, feel, text })
       }
