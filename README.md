@@ -22,8 +22,6 @@ It's written in Stet, whose pages are experimental. It has been tried only in Ch
 
 ## Questions for the owner
 
-3. **Should one rhythm always have one name?** A tie goes to the axle that's nearer the front, so `?ride=coast-20-logs-tanker-tanker` is a Polka and `?ride=coast-20-hopper-ore-ore-logs` a Gallop, though they clack out the same loop. That affects 3,492 of the 187,245 trains and tracks. Letting the earlier pattern win would end it, and rename some trains.
-4. **Should a name need one clack for each note?** Each only has to be near some other, and the staff shows the named pattern, with the real clacks as dots below it. So `?ride=coast-20-hopper-coach-diner-diner-diner` is a Straight of 8 notes, with clacks at 23 places. Eight trains get a note too many, such as `?ride=coast-20-boxcar-caboose-logs-boxcar`. A stricter rule would leave more trains with no name.
 5. **Should keys go by their letters?** They go by their places on a QWERTY keyboard, which keeps the chimes in a row. So the printed hints are wrong for A on AZERTY, and for most keys on Dvorak.
 
 ## The rules
@@ -39,10 +37,12 @@ It's written in Stet, whose pages are experimental. It has been tried only in Ch
 - *Proved:* Which clacks sound depends only on the distance covered. At a steady speed the train covers its speed times the time, and each clack is handed to the speaker with its distance divided by that speed, rounded up to a millisecond. For a stretch of up to a tenth of a second, in a ride of up to three years, the sum that puts a clack on the audio clock never gives a time that has passed. Nor does it ever pull a clack back toward the earlier ones.
 - *Only tested:* How many miles an hour each notch gives, the gauges, that the ride keeps up with the clock in stretches that short, that the speaker uses that sum, and that clacks aren't put off, so the beat stays even and prompt.
 
-**The named feel is the closest stored pattern, or none if all are too far off.** One rail is one bar, and any axle may be its downbeat. A pattern's miss is the furthest that a clack is from its nearest note, or a note from its nearest clack. More than a thirty-second of the bar is too far.
+**The named feel is the closest stored pattern, or none if all are too far off.** One rail is one bar, and any axle may be its downbeat. A pattern's miss is the furthest that a clack is from its nearest note, or a note from its nearest clack. More than a thirty-second of the bar is too far. Among equally close patterns the earlier one wins, with feels in the book's order and a feel's bars in their stored order. Only then does the downbeat nearer the front win.
 
-- *Proved:* For any train and track, the miss is measured that way from all the axles, no stored pattern at any axle's downbeat is closer than the named one, and there's no name just when all are too far off. An axle's place in the bar is just where it meets a joint.
-- *Only tested:* Reading the stored patterns from their text, and breaking ties, which are compared with a slow model. Showing the name and the forecasts, and drawing the bar.
+A name needn't have one clack for each note: several clacks may stand for one note, or one for two. The staff shows the named pattern, with the real clacks as dots below it. That's deliberate, as are the stored bars and the thirty-second.
+
+- *Proved:* For any train and track, the miss is measured that way from all the axles, no stored pattern at any axle's downbeat is closer than the named one, and there's no name just when all are too far off. Ties are broken that way. Two trains that clack out the same loop have the same name, whichever axle starts it, and on any rails. An axle's place in the bar is just where it meets a joint.
+- *Only tested:* Reading the stored patterns from their text, in the book's order, which is compared with a slow model. Showing the name and the forecasts, and drawing the bar.
 
 **Nearer axles are louder.**
 
@@ -62,7 +62,6 @@ The proofs and the page tests stop at the `Speaker` port. Past it, site/test/web
 
 - Switching track or changing cars takes effect at once, even at speed, so the written bar is always the one that's playing. The change itself makes no clack.
 - The seat changes the accents, and never the name. It keeps its distance from the front as cars change, unless the train gets too short for it.
-- In a tie, the downbeat that's nearer the front wins, and then the earlier pattern.
 - A feel may have several stored bars, such as a shuffle of two beats or of four. The book shows one.
 - The brake overrides the throttle while it's held, and the train pulls away again afterward.
 - The clacks and the picture run a tenth of a second behind the controls, which keeps the beat even. If the page stalls for longer, so does the train, as it can when a slow device changes cars.

@@ -28,7 +28,6 @@ pub fn name_feel(train: Train, track: Track) -> Fit? {
   closest_fit(patterns.stored, train.axles(), track)
 }
 
-// In a tie, the axle that's nearer the nose wins, and then the earlier pattern.
 fn closest_fit(stored: [Pattern], axles: [Axle], track: Track) -> Fit? {
   claim if result is some(fit) { is_true_fit(fit, stored, axles, track) }
   claim is_unbeaten(result, stored, axles, track)
@@ -36,11 +35,11 @@ fn closest_fit(stored: [Pattern], axles: [Axle], track: Track) -> Fit? {
     has_earliest_pattern(fit, stored, axles, track) and has_earliest_downbeat(fit, axles, track)
   }
 
+  turns = axles.map(axle => ticks_of(axles, Bar { track, downbeat: axle.offset }))
   var best: Fit? = none
-  for axle in axles {
-    clacks = ticks_of(axles, Bar { track, downbeat: axle.offset })
-    for pattern in stored {
-      miss = distance(clacks, pattern.notes)
+  for pattern in stored {
+    for index, axle in axles {
+      miss = distance(turns[index], pattern.notes)
       if miss < miss_to_beat(best) { best = Fit { pattern, downbeat: axle.offset, miss } }
     }
   }

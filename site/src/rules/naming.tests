@@ -98,7 +98,7 @@ test named_bar {
   :coast, [:hopper]                               => "Cinquillo: x.xx .xx."
   :coast, [:tanker, :coach, :tanker]              => "Cinquillo: x.xx .xx. x.xx .xx."
   :prairie, [:boxcar, :logs, :boxcar]             => "Habanera: x..x x.x. x..x x.x."
-  :coast, [:logs, :hopper]                        => "Son clave: x..x ..x. ..x. x..."
+  :coast, [:tanker, :boxcar, :logs]               => "Son clave: x..x ..x. ..x. x..."
 }
 
 // A slow model of the rule in README.md, which works from the patterns' text. It measures in parts
