@@ -101,16 +101,20 @@ globalThis.studio = (() => {
     await settle()
   }
 
-  async function key(type, code) {
-    const event = new KeyboardEvent(type, { code, key: code.at(-1), bubbles: true })
+  // `code` is the key's place, and `key` is what it types, which by default is as on QWERTY.
+  async function sendKey(type, code, key = code.at(-1)) {
+    const event = new KeyboardEvent(type, { code, key, bubbles: true })
     document.querySelector("main").dispatchEvent(event)
     await settle()
   }
 
   return {
     async ready() { while (!document.querySelector("main")) await frame(0) },
-    keyDown: (code) => key("keydown", code),
-    keyUp: (code) => key("keyup", code),
+    keyDown: (code, key) => sendKey("keydown", code, key),
+    keyUp: (code, key) => sendKey("keyup", code, key),
+
+    // The letters that are printed on the controls that are being held.
+    held: () => [...document.querySelectorAll("[aria-pressed=true] kbd")].map((cap) => cap.textContent),
 
     async tap(selector) {
       const element = document.querySelector(selector)
