@@ -51,3 +51,15 @@ test "the brake hisses once for each press, though its key repeats" {
   tab.click("Brake")
   expect Speaker.hiss.calls.size == 2
 }
+
+test "a key lets go even if the focus has moved to a car, and that's been picked up" {
+  key = each("b", "space", "enter")
+  tab = open_tab("/?ride=prairie-20-boxcar-ore")
+  tab.focus("Brake")
+  tab.key_down(key)
+  expect tab.attribute("Brake", "aria-pressed") == "true"
+  tab.focus(css(".consist li:first-child button:not([aria-label^=Uncouple])"))
+  tab.press(if key == "space" { "enter" } else { "space" })
+  tab.key_up(key)
+  expect tab.attribute("Brake", "aria-pressed") == "false"
+}
