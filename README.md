@@ -8,6 +8,8 @@ A web page where a train is the drum kit. Each axle clacks as it crosses a rail 
 - **Sound the horn** with H, or play its five chimes with A, S, D, F and G. Every control is on the screen too.
 - **Fill the pattern book.** It has sixteen feels. Press one to hear it, or make it yourself to earn its stamp.
 
+A key that types a letter from A to Z, in either case, works the control that has that letter printed on it, or none. Any other key, such as a digit or a Cyrillic letter, goes by its place on a QWERTY keyboard. Letting go of a key always releases what it held.
+
 While the browser has the sound stopped, or hasn't yet started it, the train waits, and the controls still take their settings. After half a second the page says "Tap or press a key for sound". A tap anywhere or any key asks for the sound, and the train goes on from where it was.
 
 While you listen to an example, your own setup (cars, track and seat) is set aside, and *Back to my train* brings it back. Change the example's cars or track and it's yours too. The button then reads *My other train*, and swaps the two. Just one setup is kept aside: pressing an example while a setup of yours is showing puts that one aside instead.
@@ -19,10 +21,6 @@ It's written in Stet, whose pages are experimental. It has been tried only in Ch
     stet run --watch                 # serves the page
     stet prove --thorough            # proves the claims
     stet test --thorough --scripts   # runs the tests, which need Node 22.15 and Chromium
-
-## Questions for the owner
-
-5. **Should keys go by their letters?** They go by their places on a QWERTY keyboard, which keeps the chimes in a row. So the printed hints are wrong for A on AZERTY, and for most keys on Dvorak.
 
 ## The rules
 
@@ -56,7 +54,7 @@ A name needn't have one clack for each note: several clacks may stand for one no
 
 The controls, the pictures, the horn, asking for sound, links and stamps are only tested. No rule rests on a check at run time. What's proved about the whole page takes it that Stet's vars and views work as documented.
 
-The proofs and the page tests stop at the `Speaker` port. Past it, site/test/web_audio.mjs drives the built page in Chromium, on clocks of its own. It checks each clack that's booked, and renders the sound to check its strikes, the horn's pitches and clipping. No test hears a real sound card.
+The proofs and the page tests stop at the `Speaker` port. Past it, site/test/web_audio.mjs drives the built page in Chromium, on clocks of its own. It checks each clack that's booked, and renders the sound to check its strikes, their loudness, the horn's pitches and clipping. No test hears a real sound card. site/test/keyboards.mjs sends the key events of other keyboards.
 
 ## Where the brief was silent
 

@@ -1,4 +1,4 @@
-// The keyboard. Keys go by their place and not their letter, as on any instrument.
+// The keyboard. A key is held and let go by its place, since what it types can change in between.
 import ../audio/speaker { Chime }
 import ../rules/speed { Notch }
 import ./driver
@@ -7,10 +7,11 @@ import ./hands { Lever }
 pub fn press(event: KeyEvent) {
   if event.ctrl or event.alt or event.meta { return }
 
-  if lever_for(event.code) is some(lever) {
+  code = stands_for(event)
+  if lever_for(code) is some(lever) {
     event.prevent_default()
     hands.hold(:key(event.code), lever)
-  } else if notch_for(event.code) is some(notch) {
+  } else if notch_for(code) is some(notch) {
     event.prevent_default()
     driver.set_throttle(notch)
   }
@@ -21,6 +22,13 @@ pub fn release(event: KeyEvent) {
 
   // A Mac doesn't report the keys that were let go while Command was down.
   if event.key == "Meta" { hands.let_go_of_keys() }
+}
+
+// The code of the QWERTY key that does the same. A letter from A to Z stands for itself, and any
+// other key for its place.
+fn stands_for(event: KeyEvent) -> Text {
+  typed = event.key.upper_ascii()
+  if typed.size == 1 and typed[0] is 'A'..='Z' { "Key{typed}" } else { event.code }
 }
 
 fn lever_for(code: Str) -> Lever? {
