@@ -167,6 +167,9 @@ pub proof fn same_loop_has_same_name(one: Train, one_bar: Bar, other: Train, oth
       and can_match(pattern, other.axles(), other_bar.track, one.axles(), one_bar.track)
   } by {
     same_loop_has_same_misses(pattern, one.axles(), one_bar, other.axles(), other_bar)
+
+    // With it both ways, each pattern is as close to one train as to the other, so the same one is
+    // the earliest of the closest.
     same_loop_has_same_misses(pattern, other.axles(), other_bar, one.axles(), one_bar)
   }
 }
