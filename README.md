@@ -27,7 +27,7 @@ It's written in Stet, whose pages are experimental. It has been tried only in Ch
 **Each axle sounds exactly once for each joint that it crosses.**
 
 - *Proved:* A train lists each of its vehicles' axles once, in its right place. Any stretch of a ride gives one clack for each axle and each joint that it reached, and no others, whatever the throttle and brake are doing. The speaker is handed each of those clacks once, and no other code can hand it any. While the speaker says that its sound is stopped, the train keeps its place and speed.
-- *Only tested:* That the page joins its stretches end to end, with the train and track that you chose. That the speaker says so just when the browser has the sound stopped or not yet started, and that it books each clack with Web Audio.
+- *Only tested:* That the page joins its stretches end to end, with the train and track that you chose. That the speaker reports the browser's sound truly, and books each clack with Web Audio.
 - *One exception:* In a browser with no Web Audio the train rides in silence, and the page says "This browser can't play sound".
 
 **Distances are whole units, and another steady speed alters only the tempo.** Cars, axles, rails and the seat are in whole feet, and the train's progress is a whole number of far smaller units.
@@ -37,19 +37,19 @@ It's written in Stet, whose pages are experimental. It has been tried only in Ch
 
 **The named feel is the closest stored pattern, or none if all are too far off.** One rail is one bar, and any axle may be its downbeat. A pattern's miss is the furthest that a clack is from its nearest note, or a note from its nearest clack. More than a thirty-second of the bar is too far. Among equally close patterns the earlier one wins, with feels in the book's order and a feel's bars in their stored order. Only then does the downbeat nearer the front win.
 
-A name needn't have one clack for each note: several clacks may stand for one note, or one for two. The staff shows the named pattern, with the real clacks as dots below it. That's deliberate, as are the stored bars and the thirty-second.
+A name needn't have one clack for each note: several clacks may stand for one note, or one clack for two notes. The staff shows the named pattern, with the real clacks as dots below it. That's deliberate, as are the stored bars and the thirty-second.
 
 - *Proved:* For any train and track, the miss is measured that way from all the axles, no stored pattern at any axle's downbeat is closer than the named one, and there's no name just when all are too far off. Ties are broken that way. Two trains that clack out the same loop have the same name, whichever axle starts it, and on any rails. An axle's place in the bar is just where it meets a joint.
 - *Only tested:* Reading the stored patterns from their text, in the book's order, which is compared with a slow model. Showing the name and the forecasts, and drawing the bar.
 
-**Nearer axles are louder.**
+**Nearer axles are louder.** At equal distances, all nine kinds of vehicle are within 1 dB of one another by A-weighted energy. So between two kinds, the nearer axle is sure to sound the louder only if its volume is higher by more than that.
 
 - *Proved:* From any seat on any train, a nearer axle gets a higher volume than a further one, and none gets less than 8% of full volume. Each clack is handed to the speaker with its own axle's volume and vehicle. The seat is always on the train. The rule for changing the cars or the track keeps its distance from the front, unless the train gets too short.
-- *Only tested:* That the yard uses that rule, that Web Audio is given that volume, the side that a clack comes from, and that each kind of vehicle has its own tone. That at equal distances, all nine kinds are within 1 dB of one another by A-weighted energy, and that nothing clips. So between two kinds, an axle is sure to sound the louder only if it's nearer by more than 1 dB's worth.
+- *Only tested:* That the yard uses that rule, that Web Audio is given that volume, the side that a clack comes from, and that each kind of vehicle has its own tone. The 1 dB limit, which is measured on each voice's samples and on what Chromium renders. That no voice clips, and nor does a busy train with the horn over it.
 
 **The setup that you set aside is never lost by changing an example, swapping or reloading.**
 
-- *Proved:* Changing the cars, the track or the seat leaves it as it was, and so does going from one example to another. The button shows it, and neither loses a setup of yours nor makes an example yours. Pressing an example sets aside the setup of yours that was showing.
+- *Proved:* The rules for changing the cars, the track or the seat leave it as it was, and so does the one for going from one example to another. The button's rule brings it back, and neither loses a setup of yours nor makes an example yours. An example sets aside the setup of yours that was showing.
 - *Only tested:* That each control uses its rule, the button's words, and keeping both setups in the address.
 
 The controls, the pictures, the horn, asking for sound, links and stamps are only tested. No rule rests on a check at run time. What's proved about the whole page takes it that Stet's vars and views work as documented.
