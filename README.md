@@ -1,20 +1,25 @@
 # Rail Joint Shuffle
 
-A web page where a train is the drum kit. Each axle clacks as it crosses a rail joint, so the cars that you couple and the length of the rails make the rhythm. The page writes out the bar, names its feel, and synthesizes all of its sound.
+A web page where a train is the drum kit. Each axle clacks as it crosses a rail joint, so the cars that you couple and the length of the rails make the rhythm. The page writes out the tune, names each bar's feel, and synthesizes all of its sound.
 
 - **Drive.** Press *All aboard!*, or set the throttle with its slider or the keys 0 to 8. Hold B to brake.
-- **Make up a train** of the engine and up to five cars, drag them into order, and pick one of five tracks. Each car and track shows the feel that it would bring.
+- **Make up a train** of the engine and up to five cars, and drag them into order. Each car and track shows the feel that it would bring.
+- **Lay a route** of one to eight sections, each of one to eight rails of one of five tracks. The last leads back to the first, making a lap. *From the top* puts the train back where a ride starts, at the same speed.
 - **Move your seat** by clicking or dragging along the train. That moves the accents.
 - **Sound the horn** with H, or play its five chimes with A, S, D, F and G. Every control is on the screen too.
 - **Fill the pattern book.** It has sixteen feels. Press one to hear it, or make it yourself to earn its stamp.
+
+One section is selected, initially the first. The track buttons set its track, and two more add and remove its rails. *Add a section* puts a copy after it, and selects that. Sections are put in order as cars are, and any but a lone one can be removed. Forecasts and stamps go by the selected section's track, as if it were the whole route. Only changing the cars or a section's track earns a stamp.
+
+A ride starts with the nose at the route's start, and the rest of the train back along the route's end. A change takes effect at once, even at speed, and makes no clack. The nose keeps its distance into the lap, less whole laps if the route is now too short. That goes for examples and swaps too.
 
 A key that types a letter from A to Z, in either case, works the control that has that letter printed on it, or none. Any other key, such as a digit or a Cyrillic letter, goes by its place on a QWERTY keyboard. Letting go of a key always releases what it held.
 
 While the browser has the sound stopped, or hasn't yet started it, the train waits, and the controls still take their settings. After half a second the page says "Tap or press a key for sound". A tap anywhere or any key asks for the sound, and the train goes on from where it was.
 
-While you listen to an example, your own setup (cars, track and seat) is set aside, and *Back to my train* brings it back. Change the example's cars or track and it's yours too. The button then reads *My other train*, and swaps the two. Just one setup is kept aside: pressing an example while a setup of yours is showing puts that one aside instead.
+While you listen to an example, your own setup (cars, route and seat) is set aside, and *Back to my train* brings it back. An example is one section of four rails. Change its cars or its route and it's yours too. The button then reads *My other train*, and swaps the two. Just one setup is kept aside: pressing an example while a setup of yours is showing puts that one aside instead.
 
-The page's address holds both setups, so they outlast a reload. *Copy link* shares the train that's showing. Stamps stay in your browser.
+The page's address holds both setups, so they outlast a reload. *Copy link* shares the train that's showing. A route is written as in `?ride=prairie4.coast2-20-boxcar`, and a lone section of four rails as just its track. One that's malformed or outside the limits is a damaged link. Stamps stay in your browser.
 
 It's written in Stet, whose pages are experimental. It has been tried only in Chromium.
 
@@ -24,7 +29,7 @@ It's written in Stet, whose pages are experimental. It has been tried only in Ch
 
 ## The rules
 
-**Each axle sounds exactly once for each joint that it crosses.**
+**Each axle sounds exactly once for each joint that it crosses,** including where sections meet and where the lap comes round. Every rail begins with a joint, so a change of rails travels down the train and makes a fill.
 
 - *Proved:* A train lists each of its vehicles' axles once, in its right place. Any stretch of a ride gives one clack for each axle and each joint that it reached, and no others, whatever the throttle and brake are doing. The speaker is handed each of those clacks once, and no other code can hand it any. While the speaker says that its sound is stopped, the train keeps its place and speed.
 - *Only tested:* That the page joins its stretches end to end, with the train and track that you chose. That the speaker reports the browser's sound truly, and books each clack with Web Audio.
@@ -35,7 +40,11 @@ It's written in Stet, whose pages are experimental. It has been tried only in Ch
 - *Proved:* Which clacks sound depends only on the distance covered. At a steady speed the train covers its speed times the time, and each clack is handed to the speaker with its distance divided by that speed, rounded up to a millisecond. For a stretch of up to a tenth of a second, in a ride of up to three years, the sum that puts a clack on the audio clock never gives a time that has passed. Nor does it ever pull a clack back toward the earlier ones.
 - *Only tested:* How many miles an hour each notch gives, the gauges, that the ride keeps up with the clock in stretches that short, that the speaker uses that sum, and that clacks aren't put off, so the beat stays even and prompt.
 
-**The named feel is the closest stored pattern, or none if all are too far off.** One rail is one bar, and any axle may be its downbeat. A pattern's miss is the furthest that a clack is from its nearest note, or a note from its nearest clack. More than a thirty-second of the bar is too far. Among equally close patterns the earlier one wins, with feels in the book's order and a feel's bars in their stored order. Only then does the downbeat nearer the front win.
+**The written tune is exactly what sounds, on every lap and at any speed.** Each rail makes one bar. It begins as the engine's front axle meets that rail's joint, and has every clack from then until just before the next bar begins. So in a fill an axle may clack several times, or never.
+
+The tune's panel draws each bar from its beginning, and marks the one that's playing, which is bar 1 until the engine first clacks. The large bar, its name, the book's highlight and "bars a minute" follow that one. The large bar is drawn from its downbeat, or from its beginning if it has no name.
+
+**Each bar's name is the closest stored pattern to its own clacks, or none if all are too far off.** Any of its clacks may be the downbeat. A pattern's miss is the furthest that a clack is from its nearest note, or a note from its nearest clack. More than a thirty-second of the bar is too far. Among equally close patterns the earlier one wins, with feels in the book's order and a feel's bars in their stored order. Only then does the downbeat whose axle is nearer the front win, and of two clacks of one axle, the earlier.
 
 A name needn't have one clack for each note: several clacks may stand for one note, or one clack for two notes. The staff shows the named pattern, with the real clacks as dots below it. That's deliberate, as are the stored bars and the thirty-second.
 
@@ -58,7 +67,9 @@ The proofs and the page tests stop at the `Speaker` port. Past it, site/test/web
 
 ## Where the brief was silent
 
-- Switching track or changing cars takes effect at once, even at speed, so the written bar is always the one that's playing. The change itself makes no clack.
+- The selection stays with its section as others are moved or removed. If it's removed itself, the next one is selected, or else the last. An example, a swap or a reload selects the first.
+- After *From the top*, bar 1 is marked until the engine clacks again, as at the start of a ride.
+- The landscape is that of the bar that's playing.
 - The seat changes the accents, and never the name. It keeps its distance from the front as cars change, unless the train gets too short for it.
 - A feel may have several stored bars, such as a shuffle of two beats or of four. The book shows one.
 - The brake overrides the throttle while it's held, and the train pulls away again afterward.
