@@ -1,46 +1,58 @@
-// Names a train's rhythm by the closest stored pattern. A loop has no first note of its own, so any
-// axle may be the downbeat.
+// Names a bar's rhythm by the closest stored pattern. A loop has no first note of its own, so any
+// clack may be the downbeat. Here a clack is how many feet the train has gone when it sounds, from
+// any one starting place.
 import ./bar { Bar, Tick, ticks_per_bar }
 import ./patterns { Pattern }
 import ./track { Track }
-import ./train { Axle, Train }
+import ./train { Train }
 
 // A pattern is too far off if it misses by more than a thirty-second of the bar.
 pub const tolerance = ticks_per_bar / 32
 
-// `downbeat` is the offset of the axle that plays the pattern's first note, and `miss` is in ticks.
+// `downbeat` is the clack that plays the pattern's first note, and `miss` is in ticks.
 pub data Fit { pattern: Pattern, downbeat: Size, miss: Int }
 
+// The name on a route that has no other track. There each axle clacks once in every bar, as it
+// meets the joint that the nose met `offset` feet before.
 pub fn name_feel(train: Train, track: Track) -> Fit? {
-  // The name is chosen from all the stored patterns, by all the train's axles.
-  claim if result is some(fit) { is_true_fit(fit, patterns.stored, train.axles(), track) }
-  claim is_unbeaten(result, patterns.stored, train.axles(), track)
+  // The name is chosen by all the train's axles, and a tie goes to the one that's nearer the nose.
+  claim is_named(result, train.offsets(), track)
 
-  // In a tie the earlier pattern wins, and only then the downbeat that's nearer the nose.
-  claim if result is some(fit) {
-    has_earliest_pattern(fit, patterns.stored, train.axles(), track)
-      and has_earliest_downbeat(fit, train.axles(), track)
-  }
-
-  // Every axle is near a note of the named pattern, and every note has an axle near it.
-  claim if result is some(fit) { is_played_by(fit, train.axles(), track) }
-
-  closest_fit(patterns.stored, train.axles(), track)
+  name_clacks(train.offsets(), track)
 }
 
-fn closest_fit(stored: [Pattern], axles: [Axle], track: Track) -> Fit? {
-  claim if result is some(fit) { is_true_fit(fit, stored, axles, track) }
-  claim is_unbeaten(result, stored, axles, track)
+pub fn name_clacks(clacks: [Size], track: Track) -> Fit? {
+  claim is_named(result, clacks, track)
+
+  closest_fit(patterns.stored, clacks, track)
+}
+
+pub spec fn is_named(best: Fit?, clacks: [Size], track: Track) -> Bool {
+  // The name is the closest of all the stored patterns, if that's near enough.
+  is_unbeaten(best, patterns.stored, clacks, track)
+    and if best is some(fit) {
+      is_true_fit(fit, patterns.stored, clacks, track)
+        // In a tie the earlier pattern wins, and only then the downbeat that's listed first.
+        and has_earliest_pattern(fit, patterns.stored, clacks, track)
+        and has_earliest_downbeat(fit, clacks, track)
+        // Every clack is near a note of the named pattern, and every note has a clack near it.
+        and is_played_by(fit, clacks, track)
+    }
+}
+
+fn closest_fit(stored: [Pattern], clacks: [Size], track: Track) -> Fit? {
+  claim if result is some(fit) { is_true_fit(fit, stored, clacks, track) }
+  claim is_unbeaten(result, stored, clacks, track)
   claim if result is some(fit) {
-    has_earliest_pattern(fit, stored, axles, track) and has_earliest_downbeat(fit, axles, track)
+    has_earliest_pattern(fit, stored, clacks, track) and has_earliest_downbeat(fit, clacks, track)
   }
 
-  turns = axles.map(axle => ticks_of(axles, Bar { track, downbeat: axle.offset }))
+  turns = clacks.map(downbeat => ticks_of(clacks, Bar { track, downbeat }))
   var best: Fit? = none
   for pattern in stored {
-    for index, axle in axles {
+    for index, downbeat in clacks {
       miss = distance(turns[index], pattern.notes)
-      if miss < miss_to_beat(best) { best = Fit { pattern, downbeat: axle.offset, miss } }
+      if miss < miss_to_beat(best) { best = Fit { pattern, downbeat, miss } }
     }
   }
 
@@ -49,11 +61,11 @@ fn closest_fit(stored: [Pattern], axles: [Axle], track: Track) -> Fit? {
 
 fn miss_to_beat(best: Fit?) -> Int { best?.miss else (tolerance + 1) }
 
-fn ticks_of(axles: [Axle], bar: Bar) -> List<Tick> {
-  claim result.size == axles.size
-  claim every index, axle in axles { result[index] == bar.tick_of(axle.offset) }
+fn ticks_of(clacks: [Size], bar: Bar) -> List<Tick> {
+  claim result.size == clacks.size
+  claim every index, clack in clacks { result[index] == bar.tick_of(clack) }
 
-  axles.map(axle => bar.tick_of(axle.offset))
+  clacks.map(clack => bar.tick_of(clack))
 }
 
 // How far apart two rhythms are, which is the furthest that a note of either is from the other's.
@@ -104,123 +116,120 @@ spec fn is_near(tick: Tick, others: [Tick], reach: Int) -> Bool {
   }
 }
 
-fn miss_of(pattern: Pattern, axles: [Axle], track: Track, downbeat: Size) -> Int {
-  distance(ticks_of(axles, Bar { track, downbeat }), pattern.notes)
+fn miss_of(pattern: Pattern, clacks: [Size], track: Track, downbeat: Size) -> Int {
+  distance(ticks_of(clacks, Bar { track, downbeat }), pattern.notes)
 }
 
 // Whether the fit is a true one, and is near enough.
-spec fn is_true_fit(fit: Fit, stored: [Pattern], axles: [Axle], track: Track) -> Bool {
+spec fn is_true_fit(fit: Fit, stored: [Pattern], clacks: [Size], track: Track) -> Bool {
   stored.has(fit.pattern)
-    and (any axle in axles { axle.offset == fit.downbeat })
-    and fit.miss == miss_of(fit.pattern, axles, track, fit.downbeat)
+    and (any clack in clacks { clack == fit.downbeat })
+    and fit.miss == miss_of(fit.pattern, clacks, track, fit.downbeat)
     and fit.miss * 32 <= ticks_per_bar
 }
 
 // Whether nothing is closer than the fit, or if there's no fit, whether everything is too far off.
-spec fn is_unbeaten(best: Fit?, stored: [Pattern], axles: [Axle], track: Track) -> Bool {
-  every axle in axles {
+spec fn is_unbeaten(best: Fit?, stored: [Pattern], clacks: [Size], track: Track) -> Bool {
+  every clack in clacks {
     every pattern in stored {
       if best is some(fit) {
-        miss_of(pattern, axles, track, axle.offset) >= fit.miss
+        miss_of(pattern, clacks, track, clack) >= fit.miss
       } else {
-        miss_of(pattern, axles, track, axle.offset) * 32 > ticks_per_bar
+        miss_of(pattern, clacks, track, clack) * 32 > ticks_per_bar
       }
     }
   }
 }
 
 // Whether every pattern that's stored before the fit's is further off, from any downbeat.
-spec fn has_earliest_pattern(fit: Fit, stored: [Pattern], axles: [Axle], track: Track) -> Bool {
+spec fn has_earliest_pattern(fit: Fit, stored: [Pattern], clacks: [Size], track: Track) -> Bool {
   any place in 0..stored.size {
     stored[place] == fit.pattern and every earlier in 0..place {
-      every axle in axles {
-        miss_of(stored[earlier], axles, track, axle.offset) > fit.miss
-      }
+      every clack in clacks { miss_of(stored[earlier], clacks, track, clack) > fit.miss }
     }
   }
 }
 
-// Whether the fit's pattern is further off from every axle that's ahead of its downbeat.
-spec fn has_earliest_downbeat(fit: Fit, axles: [Axle], track: Track) -> Bool {
-  any place in 0..axles.size {
-    axles[place].offset == fit.downbeat and every earlier in 0..place {
-      miss_of(fit.pattern, axles, track, axles[earlier].offset) > fit.miss
+// Whether the fit's pattern is further off from every clack that's listed before its downbeat.
+spec fn has_earliest_downbeat(fit: Fit, clacks: [Size], track: Track) -> Bool {
+  any place in 0..clacks.size {
+    clacks[place] == fit.downbeat and every earlier in 0..place {
+      miss_of(fit.pattern, clacks, track, clacks[earlier]) > fit.miss
     }
   }
 }
 
-spec fn is_played_by(fit: Fit, axles: [Axle], track: Track) -> Bool {
-  clacks = ticks_of(axles, Bar { track, downbeat: fit.downbeat })
+spec fn is_played_by(fit: Fit, clacks: [Size], track: Track) -> Bool {
+  ticks = ticks_of(clacks, Bar { track, downbeat: fit.downbeat })
   reach = ticks_per_bar / 32
-  are_near(clacks, fit.pattern.notes, reach) and are_near(fit.pattern.notes, clacks, reach)
+  are_near(ticks, fit.pattern.notes, reach) and are_near(fit.pattern.notes, ticks, reach)
 }
 
 // Two trains that clack out the same loop have the same name, wherever each one's bar is begun, and
 // even if their rails differ.
 pub proof fn same_loop_has_same_name(one: Train, one_bar: Bar, other: Train, other_bar: Bar) {
-  require is_within(one.axles(), one_bar, other.axles(), other_bar)
-  require is_within(other.axles(), other_bar, one.axles(), one_bar)
+  require is_within(one.offsets(), one_bar, other.offsets(), other_bar)
+  require is_within(other.offsets(), other_bar, one.offsets(), one_bar)
   claim name_feel(one, one_bar.track)?.pattern == name_feel(other, other_bar.track)?.pattern
 
   prove every pattern in patterns.stored {
-    can_match(pattern, one.axles(), one_bar.track, other.axles(), other_bar.track)
-      and can_match(pattern, other.axles(), other_bar.track, one.axles(), one_bar.track)
+    can_match(pattern, one.offsets(), one_bar.track, other.offsets(), other_bar.track)
+      and can_match(pattern, other.offsets(), other_bar.track, one.offsets(), one_bar.track)
   } by {
-    same_loop_has_same_misses(pattern, one.axles(), one_bar, other.axles(), other_bar)
+    same_loop_has_same_misses(pattern, one.offsets(), one_bar, other.offsets(), other_bar)
 
     // With it both ways, each pattern is as close to one train as to the other, so the same one is
     // the earliest of the closest.
-    same_loop_has_same_misses(pattern, other.axles(), other_bar, one.axles(), one_bar)
+    same_loop_has_same_misses(pattern, other.offsets(), other_bar, one.offsets(), one_bar)
   }
 }
 
-// Whether one of the others clacks at each place in the bar where one of the axles does.
-spec fn is_within(axles: [Axle], bar: Bar, others: [Axle], other_bar: Bar) -> Bool {
-  every axle in axles {
-    any other in others { bar.tick_of(axle.offset) == other_bar.tick_of(other.offset) }
+// Whether one of the others is at each place in the bar where one of the clacks is.
+spec fn is_within(clacks: [Size], bar: Bar, others: [Size], other_bar: Bar) -> Bool {
+  every clack in clacks {
+    any other in others { bar.tick_of(clack) == other_bar.tick_of(other) }
   }
 }
 
-// Whether the others can miss the pattern by just as much as the axles do, from any downbeat.
+// Whether the others can miss the pattern by just as much as the clacks do, from any downbeat.
 spec fn can_match(
   pattern: Pattern,
-  axles: [Axle],
+  clacks: [Size],
   track: Track,
-  others: [Axle],
+  others: [Size],
   other_track: Track,
 ) -> Bool {
-  every axle in axles {
+  every clack in clacks {
     any other in others {
-      miss_of(pattern, axles, track, axle.offset)
-        == miss_of(pattern, others, other_track, other.offset)
+      miss_of(pattern, clacks, track, clack) == miss_of(pattern, others, other_track, other)
     }
   }
 }
 
 proof fn same_loop_has_same_misses(
   pattern: Pattern,
-  axles: [Axle],
+  clacks: [Size],
   bar: Bar,
-  others: [Axle],
+  others: [Size],
   other_bar: Bar,
 ) {
-  require is_within(axles, bar, others, other_bar), is_within(others, other_bar, axles, bar)
-  claim can_match(pattern, axles, bar.track, others, other_bar.track)
+  require is_within(clacks, bar, others, other_bar), is_within(others, other_bar, clacks, bar)
+  claim can_match(pattern, clacks, bar.track, others, other_bar.track)
 
-  prove every axle in axles {
+  prove every clack in clacks {
     every other in others {
-      if bar.tick_of(axle.offset) == other_bar.tick_of(other.offset) {
-        miss_of(pattern, axles, bar.track, axle.offset)
-          == miss_of(pattern, others, other_bar.track, other.offset)
+      if bar.tick_of(clack) == other_bar.tick_of(other) {
+        miss_of(pattern, clacks, bar.track, clack)
+          == miss_of(pattern, others, other_bar.track, other)
       }
     }
   } by {
-    if bar.tick_of(axle.offset) == other_bar.tick_of(other.offset) {
-      downbeat_turns_bar(axles, bar, axle.offset)
-      downbeat_turns_bar(others, other_bar, other.offset)
+    if bar.tick_of(clack) == other_bar.tick_of(other) {
+      downbeat_turns_bar(clacks, bar, clack)
+      downbeat_turns_bar(others, other_bar, other)
       same_ticks_are_as_far(
-        ticks_of(axles, Bar { ..bar, downbeat: axle.offset }),
-        ticks_of(others, Bar { ..other_bar, downbeat: other.offset }),
+        ticks_of(clacks, Bar { ..bar, downbeat: clack }),
+        ticks_of(others, Bar { ..other_bar, downbeat: other }),
         pattern.notes,
       )
     }
@@ -228,10 +237,10 @@ proof fn same_loop_has_same_misses(
 }
 
 // Another downbeat moves every clack round the bar by the same number of ticks.
-proof fn downbeat_turns_bar(axles: [Axle], bar: Bar, downbeat: Size) {
-  claim every axle in axles {
-    Bar { ..bar, downbeat }.tick_of(axle.offset)
-      == (bar.tick_of(axle.offset) - bar.tick_of(downbeat)).floor_mod(ticks_per_bar)
+proof fn downbeat_turns_bar(clacks: [Size], bar: Bar, downbeat: Size) {
+  claim every clack in clacks {
+    Bar { ..bar, downbeat }.tick_of(clack)
+      == (bar.tick_of(clack) - bar.tick_of(downbeat)).floor_mod(ticks_per_bar)
   }
 }
 

@@ -21,21 +21,21 @@ test "the same train has another feel on other rails" {
 
 test "a miss of a thirty-second of the bar is named, and one of a tick more isn't" {
   // The engine's clacks are at ticks 0 and 288.
-  axles = Train {}.axles()
+  clacks = Train {}.offsets()
   near = Pattern { feel: :march, text: "", notes: [0, 306] }
   far = Pattern { feel: :march, text: "", notes: [0, 307] }
-  expect closest_fit([near], axles, :prairie)?.miss == 18
-  expect closest_fit([far], axles, :prairie) is none
+  expect closest_fit([near], clacks, :prairie)?.miss == 18
+  expect closest_fit([far], clacks, :prairie) is none
 }
 
 test "the closer pattern wins wherever it's stored, and the earlier one wins a tie" {
-  axles = Train {}.axles()
+  clacks = Train {}.offsets()
   loose = Pattern { feel: :waltz, text: "", notes: [0, 298] }
   tight = Pattern { feel: :march, text: "", notes: [0, 290] }
   twin = Pattern { ..tight, feel: :jig }
-  expect closest_fit([loose, tight, twin], axles, :prairie)?.pattern == tight
-  expect closest_fit([twin, tight, loose], axles, :prairie)?.pattern == twin
-  expect closest_fit([], axles, :prairie) is none
+  expect closest_fit([loose, tight, twin], clacks, :prairie)?.pattern == tight
+  expect closest_fit([twin, tight, loose], clacks, :prairie)?.pattern == twin
+  expect closest_fit([], clacks, :prairie) is none
 }
 
 test "distance counts stray clacks and missing notes, and reaches over the bar line" {
