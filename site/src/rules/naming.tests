@@ -107,14 +107,14 @@ const parts = 576_000
 
 data Candidate { miss: Int, downbeat: Int, feel: Feel, text: Text }
 
-fn model_name(train: Train, track: Track) -> Candidate? {
-  offsets = train.axles().map(axle => Int(axle.offset))
+// `offsets` has each clack's place in feet, in the order in which they win a tie.
+fn model_name(offsets: [Int], rail: Int) -> Candidate? {
   var candidates = List<Candidate>()
   for feel in Feel.all {
     for text in feel.bars {
       notes = model_notes(text)
       for downbeat in offsets {
-        clacks = offsets.map(offset => (offset - downbeat) * parts / track.rail)
+        clacks = offsets.map(offset => (offset - downbeat) * parts / rail)
         miss = max(model_miss(clacks, notes), model_miss(notes, clacks))
         candidates.push(Candidate { miss, downbeat, feel, text })
       }
@@ -137,15 +137,20 @@ fn model_miss(places: [Int], others: [Int]) -> Int {
 
 fn model_gap(a: Int, b: Int) -> Int { min((a - b).floor_mod(parts), (b - a).floor_mod(parts)) }
 
-fn expect_model_agrees(train: Train, track: Track) {
-  found = name_feel(train, track).map(fit => Candidate {
+pub fn expect_named_as_in_model(name: Fit?, offsets: [Int], rail: Int) {
+  found = name.map(fit => Candidate {
     miss: fit.miss * parts / ticks_per_bar,
     downbeat: fit.downbeat,
     feel: fit.pattern.feel,
     text: fit.pattern.text,
   })
 
-  expect found == model_name(train, track)
+  expect found == model_name(offsets, rail)
+}
+
+fn expect_model_agrees(train: Train, track: Track) {
+  offsets = train.axles().map(axle => Int(axle.offset))
+  expect_named_as_in_model(name_feel(train, track), offsets, track.rail)
 }
 
 test "every train of up to two cars is named as the model names it" {

@@ -14,6 +14,9 @@ pub data Route { sections: List<Section> } where 1 <= sections.size <= max_secti
 // `joint` is the place in the lap where the rail begins.
 pub data Rail { track: Track, joint: Size }
 
+// A place that's this many feet past the joint of the rail with this index.
+pub data Spot { index: Size, feet: Size }
+
 // A track by itself, as the examples and old links have it.
 pub fn plain(track: Track) -> Route { Route { sections: [Section { track, rails: 4 }] } }
 
@@ -36,6 +39,16 @@ pub fn Route.rails(self) -> List<Rail> {
   }
 
   rails
+}
+
+pub fn Route.locate(self, place: Int) -> Spot {
+  claim result.index < @rails().size and result.feet < @rails()[result.index].track.rail
+  claim @rails()[result.index].joint + result.feet == place.floor_mod(@lap())
+
+  feet = place.floor_mod(@lap())
+  rails = @rails()
+  index = rails.find_last_where(rail => rail.joint <= feet) else panic("the first joint is at 0")
+  Spot { index, feet: feet - rails[index].joint }
 }
 
 // Whether two rails meet at this place.

@@ -25,3 +25,13 @@ test "every rail begins with a joint, and there are no others" (route: Route, la
   start = Int(laps) * route.lap()
   expect joints(route, start, start + route.lap()) == route.rails().map(rail => start + rail.joint)
 }
+
+fn located(place: Int) -> Spot { mixed.locate(place) }
+
+test located {
+  0   => Spot { index: 0, feet: 0 }
+  71  => Spot { index: 0, feet: 71 }
+  72  => Spot { index: 1, feet: 0 }
+  136 => Spot { index: 0, feet: 0 }
+  -1  => Spot { index: 2, feet: 31 }
+}
