@@ -15,11 +15,11 @@ pub fn play_stretch(
   controls: Controls,
   chosen: Setup,
 ) -> List<Clack> {
-  // The clacks are the chosen train's on the chosen track.
+  // The clacks are the chosen train's on the chosen route.
   claim ride.sounds_once_each(
     result,
     chosen.train.axles(),
-    chosen.track,
+    chosen.route,
     old journey.foot(),
     journey.foot(),
   )
@@ -51,7 +51,7 @@ pub fn play_stretch(
   if Speaker.sound() == :stopped { return [] }
 
   axles = chosen.train.axles()
-  clacks = journey.advance(ms, controls, axles, chosen.track)
+  clacks = journey.advance(ms, controls, axles, chosen.route)
   if not clacks.is_empty() {
     hits = clacks.map(clack => heard_from(chosen.seat, axles[clack.axle], clack.time))
     Speaker.play(hits, journey.time)

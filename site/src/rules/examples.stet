@@ -1,5 +1,6 @@
 // A train for each feel, for the player who wants to hear one without hunting for it.
 import ./patterns { Feel }
+import ./route
 import ./setup { Setup }
 import ./stock { Car }
 import ./track { Track }
@@ -27,5 +28,5 @@ pub table example(feel: Feel) -> Setup {
 // From the middle of the train, no note of the pattern is faint.
 fn made_up(track: Track, cars: List<Car>) -> Setup {
   train = Train { cars }
-  Setup(train, track, train.length() / 2)
+  Setup(train, route.plain(track), train.length() / 2)
 }

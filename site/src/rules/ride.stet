@@ -1,5 +1,6 @@
 // The train's motion, and the clacks that it makes. Time passes in whole milliseconds and distance
 // in whole specks, so no rounding builds up however long the ride is.
+import ./route { Route }
 import ./speed { Controls, Speed }
 import ./track { Track }
 import ./train { Axle }
@@ -13,7 +14,7 @@ const specks_per_speed = 22
 // millisecond of the ride.
 pub data Clack { axle: Size, joint: Int, time: Int }
 
-// `distance` is how far along the line the train's nose is, in specks.
+// `distance` is how far the train's nose is from the route's start, in specks, over all its laps.
 pub data Ride { time: Int = 0, distance: Int = 0, speed: Speed = 0 } where distance >= 0
 
 // The last whole foot of the line that the nose has reached.
@@ -25,16 +26,33 @@ pub fn Ride.feet_a_second(self) -> F64 {
 
 pub fn Ride.bars_a_minute(self, track: Track) -> F64 { @feet_a_second() * 60.0 / F64(track.rail) }
 
+// Puts the train on another route.
+pub fn Ride.change_route(edit self, from: Route, to: Route) {
+  // The nose keeps its distance into the lap, less whole laps if the route is now too short.
+  claim @distance % lap_specks(to) == old @distance % lap_specks(from) % lap_specks(to)
+  claim @speed == old @speed and @time == old @time
+  claim if from.lap() == to.lap() { self == old self }
+
+  // A ride that has been round once never seems to be starting, and one that hasn't is left as it
+  // is.
+  claim if old @distance >= lap_specks(from) { @distance >= lap_specks(to) }
+  claim if old @distance < lap_specks(from) { self == old self }
+
+  @distance = @distance / lap_specks(from) * lap_specks(to) + @distance % lap_specks(from)
+}
+
+fn lap_specks(route: Route) -> Int { route.lap() * specks_per_foot }
+
 // Lets time pass, and gives the clacks that it brings.
 pub fn Ride.advance(
   edit self,
   ms: Size,
   controls: Controls,
   axles: [Axle],
-  track: Track,
+  route: Route,
 ) -> List<Clack> {
   // Each axle sounds exactly once for each joint that it crosses, and nothing else sounds.
-  claim sounds_once_each(result, axles, track, old @foot(), @foot())
+  claim sounds_once_each(result, axles, route, old @foot(), @foot())
 
   // At a steady speed, a clack's time is its distance divided by that speed. Which clacks there are
   // depends only on distance, so another speed stretches the same rhythm.
@@ -59,14 +77,14 @@ pub fn Ride.advance(
     @distance += @speed * specks_per_speed
 
     // A foot takes ten milliseconds at the top speed, so none is ever skipped.
-    if @foot() > last_foot { clacks.extend(@clacks_here(axles, track)) }
+    if @foot() > last_foot { clacks.extend(@clacks_here(axles, route)) }
   }
 
   clacks
 }
 
-fn Ride.clacks_here(self, axles: [Axle], track: Track) -> List<Clack> {
-  claim sounds_once_each(result, axles, track, @foot() - 1, @foot())
+fn Ride.clacks_here(self, axles: [Axle], route: Route) -> List<Clack> {
+  claim sounds_once_each(result, axles, route, @foot() - 1, @foot())
   claim every clack in result {
     clack.time == @time and clack.joint + axles[clack.axle].offset == @foot()
   }
@@ -74,7 +92,7 @@ fn Ride.clacks_here(self, axles: [Axle], track: Track) -> List<Clack> {
   var clacks = List<Clack>()
   for index, axle in axles {
     place = @foot() - axle.offset
-    if track.has_joint_at(place) {
+    if route.has_joint_at(place) {
       clacks.push(Clack { axle: index, joint: place, time: @time })
     }
   }
@@ -86,14 +104,14 @@ fn Ride.clacks_here(self, axles: [Axle], track: Track) -> List<Clack> {
 pub spec fn sounds_once_each(
   clacks: [Clack],
   axles: [Axle],
-  track: Track,
+  route: Route,
   from: Int,
   to: Int,
 ) -> Bool {
   (every clack in clacks { clack.axle < axles.size }) and every index, axle in axles {
     every place: Int {
       times_sounded(clacks, index, place)
-        == Int(place % track.rail == 0 and from - axle.offset < place <= to - axle.offset)
+        == Int(route.is_joint(place) and from - axle.offset < place <= to - axle.offset)
     }
   }
 }

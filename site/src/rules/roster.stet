@@ -17,7 +17,7 @@ pub fn Roster.new(showing: Setup, aside: Setup?, is_example: Bool) -> Roster {
   Roster { showing, aside, is_example }
 }
 
-// Another train or track makes an example the player's own.
+// Another train or route makes an example the player's own.
 pub fn Roster.rearrange(edit self, next: Setup) {
   claim @showing == next and @aside == old @aside
   claim @is_example == (old @is_example and next == old @showing)

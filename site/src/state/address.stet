@@ -11,7 +11,7 @@ live written = link.write(depot.chosen)
 var was_link_damaged = router.query("ride") is some(text) and link.parse(text) is none
 
 task follow_train {
-  restart on depot.chosen.train, depot.chosen.track, depot.setups.aside, depot.setups.is_example
+  restart on depot.chosen.train, depot.chosen.route, depot.setups.aside, depot.setups.is_example
 
   write_address()
 }

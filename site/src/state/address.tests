@@ -4,6 +4,7 @@ import ../audio/listener { Listener }
 import ../audio/speaker { Speaker }
 import ../rules/examples
 import ../rules/patterns { Feel }
+import ../rules/route
 import ../rules/setup { Setup }
 import ../rules/stock
 import ../rules/track { Track }
@@ -165,10 +166,10 @@ fn Model.press(edit self, press: Press) {
   was = @showing()
   match press {
     :example(feel) => self = Model { own: [@own[@own.size - 1]], example: examples.example(feel) }
-    :track(track) if track == was.track => {}
+    :track(track) if route.plain(track) == was.route => {}
     :track(track) => {
       if @example.take() is none { _ = @own.pop() }
-      @own.push(was.with_track(track))
+      @own.push(was.with_route(route.plain(track)))
     }
     :seat(feet) if @example is none => @own[@own.size - 1] = was.with_seat(feet)
     :seat(feet) => @example = was.with_seat(feet)
@@ -210,7 +211,8 @@ test "the player's setups follow the model, with a reload after every press" {
     tab.reload()
     due = model.showing()
     expect tab.texts(css(".coupled")) == due.train.cars.map(car => Text(car.label))
-    expect tab.attribute("{due.track.label}, {due.track.rail} ft rails", "aria-pressed") == "true"
+    laid = due.route.sections[0].track
+    expect tab.attribute("{laid.label}, {laid.rail} ft rails", "aria-pressed") == "true"
     expect tab.value("Seat") == "{due.seat}" and tab.texts(button) == model.button()
   }
 

@@ -1,4 +1,4 @@
-// The train, track and seat that the player has chosen, and what follows from them.
+// The train, route and seat that the player has chosen, and what follows from them.
 import router
 import ../rules/bar { Bar }
 import ../rules/examples
@@ -6,18 +6,21 @@ import ../rules/link
 import ../rules/naming
 import ../rules/patterns { Feel }
 import ../rules/roster { Roster }
+import ../rules/route
 import ../rules/setup { Setup }
 import ../rules/stock { Car }
 import ../rules/track { Track }
 import ../rules/train { Train }
+import ./driver
 import ./stamps
 
 pub var setups = read_address()
 
 pub live chosen = @setups.showing
+pub live track = @chosen.route.sections[0].track
 pub live axles = @chosen.train.axles()
-pub live fit = naming.name_feel(@chosen.train, @chosen.track)
-pub live written = Bar { track: @chosen.track, downbeat: @fit?.downbeat else @axles[0].offset }
+pub live fit = naming.name_feel(@chosen.train, @track)
+pub live written = Bar { track: @track, downbeat: @fit?.downbeat else @axles[0].offset }
 
 pub fn couple(car: Car) {
   if @chosen.train.coupled(car) is some(longer) { set_train(longer) }
@@ -25,10 +28,14 @@ pub fn couple(car: Car) {
 
 pub fn uncouple(index: Size) { set_train(@chosen.train.uncoupled(index)) }
 pub fn shunt(from: Size, to: Size) { set_train(@chosen.train.shunted(from, to)) }
-pub fn switch_to(next: Track) { rearrange(@chosen.with_track(next)) }
+pub fn switch_to(next: Track) { rearrange(@chosen.with_route(route.plain(next))) }
 pub fn sit_at(seat: Int) { @setups.sit_at(seat) }
-pub fn borrow_example(feel: Feel) { @setups.show_example(examples.example(feel)) }
-pub fn take_back() { @setups.take_back() }
+
+pub fn borrow_example(feel: Feel) {
+  change((edit roster) => roster.show_example(examples.example(feel)))
+}
+
+pub fn take_back() { change((edit roster) => roster.take_back()) }
 
 fn read_address() -> Roster {
   showing = from_address("ride") else setup.opening
@@ -43,6 +50,13 @@ fn set_train(next: Train) { rearrange(@chosen.with_train(next)) }
 // A real change earns the stamp for its feel.
 fn rearrange(next: Setup) {
   if next == @chosen { return }
-  @setups.rearrange(next)
+  change((edit roster) => roster.rearrange(next))
   if @fit is some(fit) { stamps.award(fit.pattern.feel) }
+}
+
+// Whatever may bring another route goes through here, so that the nose keeps its place in the lap.
+fn change(step: fn(edit Roster)) {
+  before = copy @chosen.route
+  step(edit @setups)
+  driver.change_route(before, @chosen.route)
 }

@@ -3,6 +3,7 @@ import ../audio/playing
 import ../audio/speaker { Speaker }
 import ../audio/timing
 import ../rules/ride { Clack, Ride, specks_per_foot }
+import ../rules/route { Route }
 import ../rules/speed { Controls, Notch }
 import ./depot
 import ./hands
@@ -25,6 +26,13 @@ var flashes = List<Flash>()
 // How many feet the pictures show the nose to have gone. They lag the ride just as the sound does.
 pub var travel = 0.0
 
+// How many feet of that the ride has lost in its jumps, which the wheels and the landscape don't
+// make.
+var feet_lost = 0.0
+
+// Where the pictures show the nose to be, in feet from the route's start.
+pub live place = @travel - @feet_lost
+
 live controls = Controls { notch: @notch, is_braking: hands.is_held(:brake) }
 pub live is_running = @journey.speed > 0 or @controls.steady_speed() > 0 or not @flashes.is_empty()
 
@@ -36,6 +44,14 @@ pub fn set_throttle(next: Notch) {
 pub fn get_going() {
   if @notch == 0 { set_throttle(easy_notch) }
 }
+
+pub fn change_route(from: Route, to: Route) {
+  before = @journey.distance
+  @journey.change_route(from, to)
+  @feet_lost += in_feet(before - @journey.distance)
+}
+
+fn in_feet(specks: Int) -> F64 { F64(specks) / F64(specks_per_foot) }
 
 // How brightly an axle is lit, from 1 as its clack is heard down to 0.
 pub fn glow(offset: Size) -> F64 {
@@ -87,5 +103,5 @@ fn update_pictures(clacks: [Clack]) {
 
   // This overstates the lag while the train gathers speed, and it mustn't seem to roll backward.
   lag_feet = now.feet_a_second() * timing.seconds(timing.lag_ms)
-  @travel = max(@travel, F64(now.distance) / F64(specks_per_foot) - lag_feet)
+  @travel = max(@travel, in_feet(now.distance) + @feet_lost - lag_feet)
 }

@@ -182,3 +182,40 @@ test "a waiting train keeps its place and speed, and then obeys the controls tha
   expect heard()[..8].map(hit => hit.volume)
     == [0.7272, 0.3809, 0.7272, 0.5333, 0.7272, 0.3809, 0.7272, 0.5333]
 }
+
+// The axles of an engine and a boxcar, told apart by their volume from a seat at the nose.
+fn offsets_heard() -> List<Int> {
+  heard().map(hit => (32.0 / hit.volume - 32.0).round().to_int() else -1)
+}
+
+test "each axle clacks on the joints that are really under it, lap after lap" {
+  set_time_limit(120s)
+  (digit, time) = each((2, 40s), (8, 12s))
+  tab = open_tab("/?ride=prairie4.coast4-0-boxcar")
+  tab.set_frame_rate(11)
+  tab.press("{digit}")
+  wait(time)
+  expect offsets_heard()[..6] == [8, 72, 32, 48, 8, 72]
+  expect offsets_heard()[32..64] == offsets_heard()[..32]
+
+  // The train is at its speed by the 16th clack, which is 192 feet along.
+  feet = [200, 216, 224, 240, 264, 264, 288, 304, 328, 328, 352, 368, 392, 392, 416, 432, 456, 456]
+  ms_a_foot = 1000.0 * 15.0 / F64(22 * 8 * digit)
+  for i, foot in feet {
+    expect F64(heard()[16 + i].time - heard()[16].time).is_near(F64(foot - 200) * ms_a_foot, 1.0)
+  }
+}
+
+test "an example and a swap keep the nose's distance into the lap, less whole laps" {
+  tab = open_tab("/?ride=prairie4.coast4-0-boxcar")
+  tab.press("4")
+
+  // The nose is at 400 feet, which is 16 into the example's lap, and then 16 into this one.
+  wait(9195ms)
+  before = heard().size
+  tab.click("Hear Shuffle")
+  tab.click("Back to my train")
+  expect heard().size == before
+  wait(1300ms)
+  expect offsets_heard()[before..] == [32, 48, 8, 72]
+}

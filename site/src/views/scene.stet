@@ -14,7 +14,7 @@ pub view Scene() {
   live names = depot.chosen.train.units().map(unit => unit.vehicle.label).join(", ")
 
   <section class="scene" aria-label="The line">
-    <Landscape track={depot.chosen.track} travel={driver.travel}/>
+    <Landscape track={depot.track} travel={driver.travel}/>
     <header>
       <h1>"Rail Joint Shuffle"</h1>
       <p>"Every axle is a drumstick. Couple cars, pick a seat, and drive."</p>
@@ -43,7 +43,7 @@ pub view Scene() {
 }
 
 view Line(length: Int) {
-  live rail = depot.chosen.track.rail
+  live rail = depot.track.rail
   live start = -margin.ceil_div(@rail) * @rail - @rail
   live end = length + margin
 
@@ -51,7 +51,7 @@ view Line(length: Int) {
     <stop stop-color="#ffe9a300"/><stop offset="1" stop-color="#ffe9a399"/>
   </linearGradient>
   <rect class="ballast" x={@start} y="1.2" width={@end - @start} height="20"/>
-  <g id="rails" transform="translate({driver.travel.floor_mod(F64(@rail)).round_to(2)} 0)">
+  <g id="rails" transform="translate({driver.place.floor_mod(F64(@rail)).round_to(2)} 0)">
     <path class="ties" d="M{@start} 1.3H{@end}"/>
     for joint in @start..@end by @rail {
       <path class="rail" d="M{F64(joint) + 0.3} 0.4h{F64(@rail) - 0.6}"/>

@@ -30,7 +30,7 @@ pub view Score() {
     <WrittenBar/>
     <footer>
       <p id="legend">
-        "{depot.axles.size} clacks in each {depot.chosen.track.rail} ft bar. "
+        "{depot.axles.size} clacks in each {depot.track.rail} ft bar. "
         "Each dot is an axle, and a larger one is louder from your seat."
       </p>
       <button class="small" on.click={address.copy_link()}>
@@ -73,7 +73,7 @@ view WrittenBar() {
 }
 
 view Playhead() {
-  live bars = (driver.travel - F64(depot.written.downbeat)) / F64(depot.chosen.track.rail)
+  live bars = (driver.place - F64(depot.written.downbeat)) / F64(depot.track.rail)
 
   if driver.travel > 0.0 {
     <rect
@@ -87,7 +87,7 @@ view Playhead() {
 }
 
 view Ruler() {
-  live rail = depot.chosen.track.rail
+  live rail = depot.track.rail
 
   <g class="ruler">
     for foot in 0..=@rail {

@@ -2,6 +2,7 @@ import test_tabs { BrowserTab, css, open_tab }
 import ../audio/listener { Listener }
 import ../audio/speaker { Speaker }
 import ../rules/link
+import ../rules/route
 import ../rules/setup { Setup }
 import ../rules/track { Track }
 import ../rules/train { Train }
@@ -87,7 +88,7 @@ test "any setup's bar is named and written out, with all its axles" (
 ) {
   set_time_limit(5m)
   place = Int(feet) % (train.length() + 1)
-  tab = open_tab("/?ride={link.write(Setup(train, track, place))}")
+  tab = open_tab("/?ride={link.write(Setup(train, route.plain(track), place))}")
   named = naming.name_feel(train, track)
   expect tab.texts(css("#feel")) == [named?.pattern.feel.label else "No name"]
 

@@ -88,7 +88,7 @@ view Sidings() {
           </svg>
           <strong>{car.label}</strong>
           if depot.chosen.train.coupled(car) is some(longer) {
-            <Forecast train={longer} track={depot.chosen.track}/>
+            <Forecast train={longer} track={depot.track}/>
           } else {
             <small>"no room"</small>
           }
@@ -106,7 +106,7 @@ view Tracks() {
         <button
           class="plain choice"
           aria-label="{track.label}, {track.rail} ft rails"
-          aria-pressed={track == depot.chosen.track}
+          aria-pressed={track == depot.track}
           on.click={depot.switch_to(track)}
         >
           <strong>"{track.label} " <span>"{track.rail} ft"</span></strong>
