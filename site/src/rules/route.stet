@@ -28,6 +28,10 @@ pub fn Route.lap(self) -> Int {
   @sections.sum(section => section.length())
 }
 
+pub fn Route.has_one_track(self) -> Bool {
+  @sections.all(section => section.track == @sections[0].track)
+}
+
 // Every rail of the lap, in order.
 pub fn Route.rails(self) -> List<Rail> {
   var rails = List<Rail>(), joint = 0

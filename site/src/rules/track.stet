@@ -8,5 +8,7 @@ pub table Track | label: Str | rail: Int {
   summit        | "Summit"   | 72
 }
 
-// Whether two rails meet at this many feet along the line.
+pub const longest_rail = Track.all.map(track => track.rail).max() else 0
+
+// Whether two rails meet at this many feet along a section.
 pub fn Track.has_joint_at(self, place: Int) -> Bool { place % @rail == 0 }

@@ -36,5 +36,9 @@ fn write_bar(axles: [Axle], route: Route, rail: Rail) -> TuneBar {
   }
 }
 
-// The bar that the train is in, and how far into it, when its nose is at this place.
-pub fn spot_at(route: Route, nose: Int) -> Spot { route.locate(nose - lead) }
+// The bar that's playing when the nose is at this place, and how much of it has been played. Until
+// the engine first clacks, the train is counting in to the first bar.
+pub fn playing_at(route: Route, nose: Int) -> Spot {
+  if nose >= lead { return route.locate(nose - lead) }
+  Spot { index: 0, feet: (nose - lead).floor_mod(route.sections[0].track.rail) }
+}

@@ -64,6 +64,14 @@ test "a forecast is the name of every bar on a route of that track alone" (
   }
 }
 
+test "the first bar is playing until the engine first clacks, and on later laps the last one is" {
+  route = laid([(:prairie, 4), (:coast, 4)])
+  expect [-9, 0, 7, 8, 55, 56, 199, 200, 447, 448, 455, 456].map(
+    nose => playing_at(route, nose).index
+  ) == [0, 0, 0, 0, 0, 1, 3, 4, 7, 7, 7, 0]
+  expect [7, 8, 263, 455].map(nose => playing_at(route, nose).feet) == [47, 0, 63, 63]
+}
+
 // A slow model of the rule in README.md. It lays enough laps for the longest train, rolls the train
 // over them, and starts a bar whenever the first axle clacks.
 fn model_bars(train: Train, route: Route) -> List<(Int, List<Note>)> {

@@ -1,6 +1,5 @@
 // The train, route and seat that the player has chosen, and what follows from them.
 import router
-import ../rules/bar { Bar }
 import ../rules/examples
 import ../rules/link
 import ../rules/naming
@@ -11,6 +10,7 @@ import ../rules/setup { Setup }
 import ../rules/stock { Car }
 import ../rules/track { Track }
 import ../rules/train { Train }
+import ../rules/tune
 import ./driver
 import ./stamps
 
@@ -18,9 +18,13 @@ pub var setups = read_address()
 
 pub live chosen = @setups.showing
 pub live track = @chosen.route.sections[0].track
-pub live axles = @chosen.train.axles()
-pub live fit = naming.name_feel(@chosen.train, @track)
-pub live written = Bar { track: @track, downbeat: @fit?.downbeat else @axles[0].offset }
+
+// These stand between the setup and the tune, so that dragging the seat doesn't write it out again.
+pub live consist = @chosen.train
+pub live laid = @chosen.route
+
+pub live axles = @consist.axles()
+pub live bars = tune.write(@consist, @laid)
 
 pub fn couple(car: Car) {
   if @chosen.train.coupled(car) is some(longer) { set_train(longer) }
@@ -51,7 +55,7 @@ fn set_train(next: Train) { rearrange(@chosen.with_train(next)) }
 fn rearrange(next: Setup) {
   if next == @chosen { return }
   change((edit roster) => roster.rearrange(next))
-  if @fit is some(fit) { stamps.award(fit.pattern.feel) }
+  if naming.name_feel(@consist, @track) is some(fit) { stamps.award(fit.pattern.feel) }
 }
 
 // Whatever may bring another route goes through here, so that the nose keeps its place in the lap.

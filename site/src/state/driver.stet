@@ -5,6 +5,7 @@ import ../audio/timing
 import ../rules/ride { Clack, Ride, specks_per_foot }
 import ../rules/route { Route }
 import ../rules/speed { Controls, Notch }
+import ../rules/tune { Note }
 import ./depot
 import ./hands
 
@@ -15,8 +16,9 @@ const longest_step_ms = timing.lag_ms
 const easy_notch = 3
 const glow_ms = 180
 
-// An axle's clack, which is kept until it has been heard and its glow has faded.
-data Flash { offset: Size, time: Int }
+// An axle's clack, which is kept until it has been heard and its glow has faded. `foot` is its
+// place in its bar.
+data Flash { offset: Size, foot: Size, time: Int }
 
 pub var notch: Notch = 0
 pub var journey = Ride {}
@@ -60,6 +62,15 @@ pub fn glow(offset: Size) -> F64 {
   1.0 - F64(age_ms(flash, @journey)) / F64(glow_ms)
 }
 
+// In a fill an axle may have several notes, and only the one that it's playing is lit.
+pub fn is_lit(note: Note) -> Bool {
+  @flashes.any(
+    flash => flash.offset == note.axle.offset
+      and flash.foot == note.foot
+      and age_ms(flash, @journey) >= 0
+  )
+}
+
 fn age_ms(flash: Flash, now: Ride) -> Int { now.time - timing.lag_ms - flash.time }
 
 task follow_frames {
@@ -94,10 +105,11 @@ fn catch_up() {
 
 fn update_pictures(clacks: [Clack]) {
   now = @journey
-  @flashes.extend(clacks.map(clack => Flash {
-    offset: depot.axles[clack.axle].offset,
-    time: clack.time,
-  }))
+  for clack in clacks {
+    offset = depot.axles[clack.axle].offset
+    foot = tune.playing_at(depot.laid, clack.joint + offset).feet
+    @flashes.push(Flash { offset, foot, time: clack.time })
+  }
 
   @flashes.retain(flash => age_ms(flash, now) < glow_ms)
 

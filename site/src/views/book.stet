@@ -3,6 +3,7 @@ import icons { Icon }
 import ../rules/patterns { Feel }
 import ../state/depot
 import ../state/driver
+import ../state/position
 import ../state/stamps
 import ./staff { Staff }
 
@@ -33,7 +34,7 @@ view Ticket(feel: Feel) {
     class="plain ticket"
     class.found={@is_found}
     aria-label={if @is_found { "Hear {feel.label}, found" } else { "Hear {feel.label}" }}
-    aria-current={depot.fit?.pattern.feel == feel}
+    aria-current={position.playing.fit?.pattern.feel == feel}
     on.click={
       depot.borrow_example(feel)
       driver.get_going()

@@ -2,9 +2,9 @@
 import ../audio/speaker { Chime }
 import ../rules/speed { one_mph, top_notch }
 import ../state/audibility
-import ../state/depot
 import ../state/driver
 import ../state/hands { Lever }
+import ../state/position
 
 pub view Cab() {
   <section class="cab panel" aria-label="Cab">
@@ -54,7 +54,7 @@ view Throttle() {
 
 view Gauges() {
   live mph = F64(driver.journey.speed) / F64(one_mph)
-  live tempo = driver.journey.bars_a_minute(depot.track)
+  live tempo = driver.journey.bars_a_minute(position.playing.track)
 
   <dl class="gauges">
     <div><dt>"mph"</dt><dd id="speed">{@mph.to_fixed(0)}</dd></div>

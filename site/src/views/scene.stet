@@ -1,8 +1,10 @@
 // The train on its line. It's drawn in feet from its nose, and the track slides under it.
 import icons { Icon }
+import ../rules/track { longest_rail }
 import ../state/depot
 import ../state/driver
 import ../state/hands
+import ../state/position
 import ./landscape { Landscape }
 import ./vehicles
 
@@ -14,7 +16,7 @@ pub view Scene() {
   live names = depot.chosen.train.units().map(unit => unit.vehicle.label).join(", ")
 
   <section class="scene" aria-label="The line">
-    <Landscape track={depot.track} travel={driver.travel}/>
+    <Landscape track={position.playing.track} travel={driver.travel}/>
     <header>
       <h1>"Rail Joint Shuffle"</h1>
       <p>"Every axle is a drumstick. Couple cars, pick a seat, and drive."</p>
@@ -42,19 +44,24 @@ pub view Scene() {
   </section>
 }
 
+// The track is drawn from the last joint that the nose has passed, and slides on until the next.
 view Line(length: Int) {
-  live rail = depot.track.rail
-  live start = -margin.ceil_div(@rail) * @rail - @rail
-  live end = length + margin
+  live passed = position.nose - depot.laid.locate(position.nose).feet
+  live start = -margin - 2 * longest_rail
+  live end = length + margin + longest_rail
+  live joints = List
+    .filled_by(@end - @start, feet => @start + feet)
+    .filter(x => depot.laid.has_joint_at(@passed - x))
 
   <linearGradient id="beam">
     <stop stop-color="#ffe9a300"/><stop offset="1" stop-color="#ffe9a399"/>
   </linearGradient>
   <rect class="ballast" x={@start} y="1.2" width={@end - @start} height="20"/>
-  <g id="rails" transform="translate({driver.place.floor_mod(F64(@rail)).round_to(2)} 0)">
+  <g id="rails" transform="translate({(driver.place - F64(@passed)).round_to(2)} 0)">
     <path class="ties" d="M{@start} 1.3H{@end}"/>
-    for joint in @start..@end by @rail {
-      <path class="rail" d="M{F64(joint) + 0.3} 0.4h{F64(@rail) - 0.6}"/>
+    for index, joint in @joints key index {
+      next = @joints.get(index + 1) else @end
+      <path class="rail" d="M{F64(joint) + 0.3} 0.4h{F64(next - joint) - 0.6}"/>
       <path class="joint" d="M{joint} 1l1.2 2h-2.4z"/>
     }
   </g>

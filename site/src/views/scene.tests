@@ -1,4 +1,4 @@
-import test_tabs { css, open_tab, wait }
+import test_tabs { BrowserTab, css, open_tab, wait }
 import ../audio/listener { Listener }
 import ../audio/speaker { Speaker }
 
@@ -76,4 +76,27 @@ test "the rails and the playhead follow another track, and a downbeat that isn't
   slide = (tab.attribute(css("#rails"), "transform") else "").replace("translate(", "")
   expect 23.1 < (slide.cut(' ').0.to_float() else -1.0) < 24.4
   expect 7.1 < (tab.attribute(css(".playhead"), "x")?.to_float() else -1.0) / 18.0 < 8.4
+}
+
+// How far behind the nose each of the joints that are within 100 feet of it is drawn.
+fn joints_near(tab: BrowserTab) -> List<Int> {
+  slide = (tab.attribute(css("#rails"), "transform") else "").replace("translate(", "").cut(' ').0
+  var joints = List<Int>()
+  for index in 0..tab.count(css(".joint")) {
+    path = tab.attribute(css("#rails > :nth-child({3 + 2 * index})"), "d") else ""
+    x = (path.replace("M", "").cut(' ').0.to_float() else 0.5) + (slide.to_float() else 999.0)
+    if x.abs() <= 100.0 { joints.push(x.floor().to_int() else 999) }
+  }
+
+  joints
+}
+
+test "the picture has the route's real joints, and the country of the bar that's playing" {
+  tab = open_tab("/?ride=summit1.quarry2-20-boxcar")
+  expect joints_near(tab) == [-72, 0, 32, 64] and tab.count(css(".landscape.summit")) == 1
+  tab.press("3")
+
+  // The sound has got to 91.5 feet, and the joints are at 0, 72, 104 and 136.
+  wait(3210ms)
+  expect joints_near(tab) == [-45, -13, 19, 91] and tab.count(css(".landscape.quarry")) == 1
 }

@@ -1,4 +1,4 @@
-// The written bar. The staff has the named pattern, and the lanes under it have every axle's note.
+// The bar that's playing. The staff has the named pattern, and the lanes under it have every clack.
 import icons { Icon }
 import ../rules/bar { ticks_per_bar }
 import ../rules/naming { Fit }
@@ -7,6 +7,7 @@ import ../rules/train { Unit }
 import ../state/address
 import ../state/depot
 import ../state/driver
+import ../state/position
 import ./staff { FreeStaff, Staff }
 
 // The bar is drawn one unit wide for each tick.
@@ -16,9 +17,13 @@ const lanes_height = 204.0
 const lanes_bottom = lanes_top + lanes_height
 
 pub view Score() {
+  // A screen reader would talk over the tune if it read out each bar's name.
+  live is_changing = driver.is_running and not depot.laid.has_one_track()
+  live which = if depot.laid.has_one_track() { "each" } else { "this" }
+
   <section class="score panel" aria-label="The bar">
-    <header role="status">
-      if depot.fit is some(fit) {
+    <header role="status" aria-live={if @is_changing { "off" } else { "polite" }}>
+      if position.playing.fit is some(fit) {
         <h2 id="feel">{fit.pattern.feel.label}</h2>
         <q>{fit.pattern.feel.saying}</q>
         <p id="fit">{describe_miss(fit)}</p>
@@ -30,8 +35,8 @@ pub view Score() {
     <WrittenBar/>
     <footer>
       <p id="legend">
-        "{depot.axles.size} clacks in each {depot.track.rail} ft bar. "
-        "Each dot is an axle, and a larger one is louder from your seat."
+        "{position.playing.notes.size} clacks in {@which} {position.playing.track.rail} ft bar. "
+        "Each dot is a clack, and a larger one is louder from your seat."
       </p>
       <button class="small" on.click={address.copy_link()}>
         <Icon name={icons.link}/>"Copy link"
@@ -47,7 +52,7 @@ fn describe_miss(fit: Fit) -> Text {
 
 view WrittenBar() {
   live units = depot.chosen.train.units()
-  live feet = depot.axles.map(axle => depot.written.foot_of(axle.offset)).sorted()
+  live feet = position.playing.notes.map(note => position.written.foot_of(note.foot)).sorted()
   live spoken_feet = @feet.map(foot => "{foot}").join(", ")
 
   <svg
@@ -56,12 +61,12 @@ view WrittenBar() {
     aria-label="Clacks at {@spoken_feet} feet into the bar"
   >
     <Ruler/>
-    if depot.fit is some(fit) {
+    if position.playing.fit is some(fit) {
       for note in fit.pattern.notes { <path class="guide" d="M{note} 10V{lanes_bottom}"/> }
       <Staff pattern={fit.pattern.text} width={bar_width}/>
     } else {
       <FreeStaff
-        places={depot.axles.map(axle => F64(depot.written.tick_of(axle.offset)))}
+        places={position.playing.notes.map(note => F64(position.written.tick_of(note.foot)))}
         width={bar_width}
       />
     }
@@ -73,7 +78,7 @@ view WrittenBar() {
 }
 
 view Playhead() {
-  live bars = (driver.place - F64(depot.written.downbeat)) / F64(depot.track.rail)
+  live bars = (position.played - F64(position.written.downbeat)) / F64(position.playing.track.rail)
 
   if driver.travel > 0.0 {
     <rect
@@ -87,7 +92,7 @@ view Playhead() {
 }
 
 view Ruler() {
-  live rail = depot.track.rail
+  live rail = position.playing.track.rail
 
   <g class="ruler">
     for foot in 0..=@rail {
@@ -106,12 +111,14 @@ view Lane(unit: Unit, height: F64) {
     <rect y={2.0 - height / 2.0} width={bar_width} height={height - 4.0} rx="4"/>
     <text x="-110" y="5">{unit.vehicle.label}</text>
     for axle in unit.axles() key axle.offset {
-      <circle
-        id="note-{axle.offset}"
-        class.lit={driver.glow(axle.offset) > 0.0}
-        cx={depot.written.tick_of(axle.offset)}
-        r={(15.0 * seat.volume(depot.chosen.seat, axle.offset).sqrt()).round_to(1)}
-      />
+      for repeat, note in position.playing.notes.filter(note => note.axle == axle) key repeat {
+        <circle
+          id={if repeat == 0 { "note-{axle.offset}" } else { "note-{axle.offset}-{repeat}" }}
+          class.lit={driver.is_lit(note)}
+          cx={position.written.tick_of(note.foot)}
+          r={(15.0 * seat.volume(depot.chosen.seat, axle.offset).sqrt()).round_to(1)}
+        />
+      }
     }
   </g>
 }

@@ -1,7 +1,8 @@
-import test_tabs { BrowserTab, css, open_tab }
+import test_tabs { BrowserTab, css, open_tab, wait }
 import ../audio/listener { Listener }
 import ../audio/speaker { Speaker }
 import ../rules/link
+import ../rules/naming
 import ../rules/route
 import ../rules/setup { Setup }
 import ../rules/track { Track }
@@ -107,4 +108,55 @@ test "any setup's bar is named and written out, with all its axles" (
   for x in heads {
     expect tab.count(css(".score .head[cx='{x}']")) == heads.count(it => it == x)
   }
+}
+
+// The name, the book's highlight, the tempo and the large bar's clacks.
+fn followers(tab: BrowserTab) -> List<Text> {
+  tab.texts(css("#feel, #tempo, .ticket[aria-current=true] strong"))
+    + [tab.name_of(css(".score > svg"))]
+}
+
+test "the large bar, its name, the book and the tempo follow the bar that's playing" {
+  tab = open_tab("/?ride=prairie4.coast4-20-boxcar")
+  tab.set_frame_rate(20)
+  expect followers(tab) == ["0", "Swing", "Swing", "Clacks at 0, 0, 24, 40 feet into the bar"]
+  tab.press("4")
+
+  // The sound gets to bar 2 after 1.96 seconds, to bar 5 after 5.03, and to bar 6 after 6.39.
+  wait(1900ms)
+  expect tab.texts(css("#feel")) == ["Swing"]
+  wait(150ms)
+  expect followers(tab) == ["59", "Shuffle", "Shuffle", "Clacks at 0, 16, 24, 40 feet into the bar"]
+  wait(3100ms)
+  expect followers(tab) == ["44", "No name", "Clacks at 0, 16, 24, 40 feet into the bar"]
+  wait(1400ms)
+  expect followers(tab)
+    == ["44", "Tresillo", "Tresillo", "Clacks at 0, 24, 24, 48 feet into the bar"]
+  expect tab.texts(css("#legend"))[0].starts_with("4 clacks in this 64 ft bar.")
+  expect tab.texts(css(".ruler text")).last() == "64 ft"
+}
+
+test "the large bar has each of an axle's clacks in a fill, or none, and lights just one" {
+  tab = open_tab("/?ride=summit1.quarry2-20-boxcar")
+  expect followers(tab) == ["0", "No name", "Clacks at 0, 0, 8, 24, 32, 40, 64 feet into the bar"]
+  expect tab.count(css(".score .head")) == 7 and tab.count(css(".lane.paint-boxcar circle")) == 5
+  tab.press("2")
+
+  // The rear axle's second clack is 32 feet into the bar, and a foot is 8 wide.
+  wait(2200ms)
+  expect tab.count(css(".lane .lit")) == 1 and tab.attribute(css(".lane .lit"), "cx") == "256"
+  expect 256.0 < (tab.attribute(css(".playhead"), "x")?.to_float() else -1.0) < 272.0
+  wait(1800ms)
+  expect followers(tab) == ["44", "Heartbeat", "Heartbeat", "Clacks at 0, 24 feet into the bar"]
+  expect tab.count(css(".lane.paint-boxcar circle")) == 0
+  wait(1400ms)
+  expect followers(tab) == ["44", "Gallop", "Gallop", "Clacks at 0, 16, 24 feet into the bar"]
+}
+
+test "a screen reader isn't told each bar's name as a tune plays" {
+  (ride, told) = each(("prairie4.coast4", "off"), ("prairie", "polite"))
+  tab = open_tab("/?ride={ride}-20-boxcar")
+  expect tab.attribute(css(".score header"), "aria-live") == "polite"
+  tab.press("1")
+  expect tab.attribute(css(".score header"), "aria-live") == told
 }
