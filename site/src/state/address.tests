@@ -219,3 +219,39 @@ test "the player's setups follow the model, with a reload after every press" {
   // Each kind of press was made with each of the button's three states.
   expect tried.size == 12
 }
+
+test "the route is set aside, reloaded, swapped and copied with the cars and the seat" {
+  tab = open_tab("/?ride=coast2.summit1-7-hopper")
+  tab.click("Section 2, Summit, 1 rail")
+  tab.click("Hear Waltz")
+  tab.click("Section 1, Summit, 4 rails")
+  expect tab.address() == "/?ride=summit-30-ore&mine=coast2.summit1-7-hopper"
+  tab.click("Add a rail")
+  expect tab.address() == "/?ride=summit5-30-ore&other=coast2.summit1-7-hopper"
+  tab.reload()
+  tab.click("My other train")
+  expect tab.texts(css(".coupled, .section")) == ["Hopper", "Coast ×2", "Summit ×1"]
+  expect tab.value("Seat") == "7"
+  tab.click("Copy link")
+  expect (tab.copied() else "").ends_with("/?ride=coast2.summit1-7-hopper")
+  tab.click("Section 2, Summit, 1 rail")
+  tab.click("My other train")
+  expect tab.texts(css(".section[aria-pressed=true]")) == ["Summit ×5"]
+}
+
+test "a lone section of four rails is written as its track, and a damaged route says so" {
+  warning = "That link's train couldn't be read, so here's a shuffle instead."
+  tab = open_tab("/?ride=prairie4-20-boxcar")
+  expect tab.address() == "/?ride=prairie-20-boxcar" and not tab.is_visible(warning)
+  for laid in [
+    "prairie0",
+    "prairie9",
+    "prairie4.",
+    "prairie.coast4",
+    "prairie4.moon2",
+    "{"coast1.".repeat(8)}coast1",
+  ] {
+    tab.visit("/?ride={laid}-7-hopper")
+    expect tab.is_visible(warning) and tab.address() == "/?ride=prairie-20-boxcar"
+  }
+}

@@ -4,8 +4,9 @@ import ../rules/examples
 import ../rules/link
 import ../rules/naming
 import ../rules/patterns { Feel }
+import ../rules/plan { Plan }
 import ../rules/roster { Roster }
-import ../rules/route
+import ../rules/route { RailCount }
 import ../rules/setup { Setup }
 import ../rules/stock { Car }
 import ../rules/track { Track }
@@ -15,14 +16,16 @@ import ./driver
 import ./stamps
 
 pub var setups = read_address()
+var selected: Size = 0
 
 pub live chosen = @setups.showing
-pub live track = @chosen.route.sections[0].track
 
 // These stand between the setup and the tune, so that dragging the seat doesn't write it out again.
 pub live consist = @chosen.train
 pub live laid = @chosen.route
 
+pub live planned = Plan { route: @laid, selected: @selected }
+pub live track = @planned.section().track
 pub live axles = @consist.axles()
 pub live bars = tune.write(@consist, @laid)
 
@@ -32,14 +35,29 @@ pub fn couple(car: Car) {
 
 pub fn uncouple(index: Size) { set_train(@chosen.train.uncoupled(index)) }
 pub fn shunt(from: Size, to: Size) { set_train(@chosen.train.shunted(from, to)) }
-pub fn switch_to(next: Track) { rearrange(@chosen.with_route(route.plain(next))) }
 pub fn sit_at(seat: Int) { @setups.sit_at(seat) }
 
+pub fn switch_to(next: Track) {
+  if next == @track { return }
+  lay(@planned.with_track(next))
+  earn_stamp()
+}
+
+pub fn select(index: Size) { lay(Plan { route: @laid, selected: index }) }
+pub fn set_rails(rails: RailCount) { lay(@planned.with_rails(rails)) }
+pub fn add_section() { lay(@planned.with_copy()) }
+pub fn remove_section(index: Size) { lay(@planned.without(index)) }
+pub fn move_section(from: Size, to: Size) { lay(@planned.moved(from, to)) }
+
 pub fn borrow_example(feel: Feel) {
+  @selected = 0
   change((edit roster) => roster.show_example(examples.example(feel)))
 }
 
-pub fn take_back() { change((edit roster) => roster.take_back()) }
+pub fn take_back() {
+  @selected = 0
+  change((edit roster) => roster.take_back())
+}
 
 fn read_address() -> Roster {
   showing = from_address("ride") else setup.opening
@@ -49,12 +67,21 @@ fn read_address() -> Roster {
 
 fn from_address(name: Str) -> Setup? { link.parse(try router.query(name)) }
 
-fn set_train(next: Train) { rearrange(@chosen.with_train(next)) }
+fn set_train(next: Train) {
+  if next == @consist { return }
+  rearrange(@chosen.with_train(next))
+  earn_stamp()
+}
 
-// A real change earns the stamp for its feel.
-fn rearrange(next: Setup) {
-  if next == @chosen { return }
-  change((edit roster) => roster.rearrange(next))
+fn lay(next: Plan) {
+  rearrange(@chosen.with_route(next.route))
+  @selected = next.selected
+}
+
+fn rearrange(next: Setup) { change((edit roster) => roster.rearrange(next)) }
+
+// It goes by the selected section's track, as if that were the whole route.
+fn earn_stamp() {
   if naming.name_feel(@consist, @track) is some(fit) { stamps.award(fit.pattern.feel) }
 }
 

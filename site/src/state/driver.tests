@@ -206,16 +206,61 @@ test "each axle clacks on the joints that are really under it, lap after lap" {
   }
 }
 
-test "an example and a swap keep the nose's distance into the lap, less whole laps" {
+// At the fourth notch, the nose is at 46.93 feet for each second, less 31.3 for pulling away.
+fn set_off_on_two_tracks() -> BrowserTab {
   tab = open_tab("/?ride=prairie4.coast4-0-boxcar")
+  tab.set_frame_rate(20)
   tab.press("4")
+  tab
+}
+
+test "an example and a swap keep the nose's distance into the lap, less whole laps" {
+  set_time_limit(120s)
+  tab = set_off_on_two_tracks()
 
   // The nose is at 400 feet, which is 16 into the example's lap, and then 16 into this one.
-  wait(9195ms)
+  wait(9200ms)
   before = heard().size
   tab.click("Hear Shuffle")
   tab.click("Back to my train")
   expect heard().size == before
   wait(1300ms)
   expect offsets_heard()[before..] == [32, 48, 8, 72]
+}
+
+// The clacks of the next while: each one's axle, and the feet that it comes after the first.
+fn next_clacks(time: Duration) -> List<(Int, Int)> {
+  before = heard().size
+  wait(time)
+  (hits, offsets) = (heard()[before..], offsets_heard()[before..])
+  List.filled_by(
+    hits.size,
+    i => (offsets[i], ((hits[i].time - hits[0].time) * 4693 + 50_000) / 100_000),
+  )
+}
+
+test "a section that's cut short in the second lap leaves the nose as far into the lap" {
+  set_time_limit(120s)
+  tab = set_off_on_two_tracks()
+
+  // The nose is at 548 feet, and the next clack is 104 into the lap.
+  wait(12_350ms)
+  before = heard().size
+  tab.click("Remove a rail")
+  tab.click("Remove a rail")
+  expect heard().size == before
+  expect next_clacks(1600ms) == [(8, 0), (72, 16), (32, 24), (48, 40), (8, 64), (72, 64)]
+}
+
+test "a section that's removed from under the train takes whole laps off" {
+  set_time_limit(120s)
+  tab = set_off_on_two_tracks()
+
+  // The nose is at 400 feet, and then at 16, so the next clack is at 24.
+  wait(9200ms)
+  before = heard().size
+  tab.click("Remove section 2")
+  expect heard().size == before and tab.address() == "/?ride=prairie-0-boxcar"
+  expect next_clacks(140ms).is_empty()
+  expect next_clacks(600ms) == [(72, 0), (32, 8), (48, 24)]
 }

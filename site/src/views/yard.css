@@ -11,9 +11,9 @@ header {
 
 p { color: var(--faint); font-size: 0.8rem; }
 
-.consist { display: flex; align-items: center; min-height: 2.2rem; outline: none; }
+.consist, .sections { display: flex; align-items: center; min-height: 2.2rem; outline: none; }
 
-.consist :global(ul) {
+.consist :global(ul), .sections :global(ul) {
   display: flex;
   flex-wrap: wrap;
   gap: 0.3rem;
@@ -22,7 +22,7 @@ p { color: var(--faint); font-size: 0.8rem; }
   padding: 0;
 }
 
-.consist :global(li) {
+.consist :global(li), .sections :global(li) {
   gap: 0;
   padding: 0;
   border: 0;
@@ -30,8 +30,20 @@ p { color: var(--faint); font-size: 0.8rem; }
   background: var(--tile);
 }
 
-.consist button { width: 1.5rem; min-width: 0; padding: 0; }
+.consist button, .sections .icon { width: 1.5rem; min-width: 0; padding: 0; }
 .coupled { border-bottom: 3px solid var(--paint); font-size: 0.8rem; font-weight: 600; }
+
+.section { padding: 0.35rem 0.45rem; border-radius: 0.4rem; font-size: 0.8rem; font-weight: 600; }
+.section[aria-pressed="true"] { background: var(--brass); color: var(--ink); }
+
+/* The button is above the sections, so that it stays under the finger as they're added. */
+.with-button { display: grid; grid-template-columns: 1fr auto; align-items: center; }
+.with-button button { grid-area: 1 / 2 / 3; }
+
+.rails { display: flex; gap: 0.4rem; align-items: center; justify-content: center; margin-top: 0.5rem; }
+.with-button button, .rails button { background: var(--tile); }
+.with-button button:hover:enabled, .rails button:hover:enabled { background: var(--tile-lit); }
+.rails output { min-width: 3rem; font-size: 0.85rem; font-weight: 600; text-align: center; }
 
 .sidings, .tracks { display: grid; gap: 0.4rem; }
 .sidings { grid-template-columns: repeat(4, minmax(0, 1fr)); }

@@ -1,7 +1,8 @@
-// The yard, where the player makes up the train and picks its track.
+// The yard, where the player makes up the train and lays its route.
 import icons { Icon }
 import extra/sortable { Sortable }
 import ../rules/naming
+import ../rules/route { Section, max_rails, max_sections }
 import ../rules/stock { Car }
 import ../rules/track { Track }
 import ../rules/train { Train, max_cars }
@@ -22,6 +23,7 @@ pub view Yard() {
   <section class="yard panel" aria-label="Yard">
     <Consist/>
     <Sidings/>
+    <Sections/>
     <Tracks/>
   </section>
 }
@@ -98,9 +100,76 @@ view Sidings() {
   </div>
 }
 
+data Laid { index: Size, section: Section, tag: Int }
+
+view Sections() {
+  // Sections may be just alike, so each row has a tag that moves with it and keeps the focus.
+  var tags = List.filled_by(max_sections, index => Int(index))
+  live sections = depot.laid.sections
+  live rows = List.filled_by(@sections.size, index => Laid {
+    index,
+    section: @sections[index],
+    tag: @tags[index],
+  })
+
+  fn move(from: Size, to: Size) {
+    tag = @tags.remove(from)
+    @tags.insert(to, tag)
+    depot.move_section(from, to)
+  }
+
+  <div>
+    <header class="with-button">
+      <h2>"Your route"</h2>
+      <p id="section-count">
+        "{@sections.size} of {max_sections} sections" if @sections.size > 1 { ". Drag to reorder." }
+      </p>
+      <button class="small" disabled={not depot.planned.can_add()} on.click={depot.add_section()}>
+        <Icon name={icons.plus}/>"Add a section"
+      </button>
+    </header>
+    <div class="sections" tabindex="-1">
+      <Sortable
+        items={@rows}
+        id={laid => laid.tag}
+        name={laid => describe(laid.section)}
+        label="Sections of the route"
+        flow={:across}
+        on.move={move(value.from.index, value.to.index)}
+      >
+        view row(laid) {
+          <button
+            class="plain section"
+            aria-label="Section {laid.index + 1}, {describe(laid.section)}"
+            aria-pressed={laid.index == depot.planned.selected}
+            on.click={depot.select(laid.index)}
+          >
+            "{laid.section.track.label} ×{laid.section.rails}"
+          </button>
+          <button
+            class="ghost icon small"
+            aria-label="Remove section {laid.index + 1}"
+            disabled={not depot.planned.can_remove()}
+            on.click={depot.remove_section(laid.index)}
+          >
+            <Icon name={icons.x}/>
+          </button>
+        }
+      </Sortable>
+    </div>
+  </div>
+}
+
+fn describe(section: Section) -> Text {
+  "{section.track.label}, {section.rails.with_noun("rail", "rails")}"
+}
+
 view Tracks() {
   <div>
-    <header><h2>"Switch track"</h2><p>"One rail makes one bar."</p></header>
+    <header>
+      <h2>"Section {depot.planned.selected + 1}"</h2>
+      <p>"Pick its track. One rail makes one bar."</p>
+    </header>
     <div class="tracks">
       for track in Track.all {
         <button
@@ -114,6 +183,21 @@ view Tracks() {
         </button>
       }
     </div>
+    <Rails/>
+  </div>
+}
+
+view Rails() {
+  live rails = depot.planned.section().rails
+
+  <div class="rails">
+    <button class="small" disabled={@rails == 1} on.click={depot.set_rails(@rails - 1)}>
+      <Icon name={icons.minus}/>"Remove a rail"
+    </button>
+    <output id="rail-count">{@rails.with_noun("rail", "rails")}</output>
+    <button class="small" disabled={@rails == max_rails} on.click={depot.set_rails(@rails + 1)}>
+      <Icon name={icons.plus}/>"Add a rail"
+    </button>
   </div>
 }
 

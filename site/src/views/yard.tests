@@ -1,4 +1,4 @@
-import test_tabs { css, open_tab }
+import test_tabs { BrowserTab, css, open_blank_tab, open_tab, wait }
 import ../audio/listener { Listener }
 import ../audio/speaker { Speaker }
 
@@ -67,4 +67,101 @@ test "a car that's dragged past two others leaves them in order" {
   tab = open_tab("/?ride=prairie-20-boxcar-ore-tanker")
   tab.drag(css(".coupled", text: "Tanker"), css(".coupled", text: "Boxcar"))
   expect tab.texts(css(".coupled")) == ["Tanker", "Boxcar", "Ore car"]
+}
+
+fn sections(tab: BrowserTab) -> List<Text> { tab.texts(css(".section")) }
+fn selected(tab: BrowserTab) -> Text { tab.name_of(css(".section[aria-pressed=true]")) }
+fn stamped(tab: BrowserTab) -> List<Text> { tab.texts(css(".ticket.found strong")) }
+
+test "a section is added and given its track, and forecasts and stamps go by the selected one" {
+  tab = open_tab("/?ride=prairie-20-boxcar")
+  tab.click("Add a section")
+  expect selected(tab) == "Section 2, Prairie, 4 rails" and stamped(tab).is_empty()
+  tab.click("Coast, 64 ft rails")
+  expect tab.address() == "/?ride=prairie4.coast4-20-boxcar"
+  expect tab.texts(css("[aria-label='Couple Hopper'] small")) == ["Cinquillo"]
+  tab.click("Section 1, Prairie, 4 rails")
+  expect tab.texts(css("[aria-label='Couple Hopper'] small")) == ["Triplets"]
+  expect tab.texts(css(".tracks [aria-pressed=true] strong")) == ["Prairie 48 ft"]
+  tab.set_frame_rate(10)
+  tab.press("8")
+  wait(7s)
+  expect stamped(tab) == ["Tresillo"]
+
+  // The bar that's playing has no part in it.
+  tab.press("0")
+  tab.click("Section 2, Coast, 4 rails")
+  tab.click("Couple Hopper")
+  expect stamped(tab) == ["Tresillo", "Cinquillo"]
+}
+
+test "nothing else that's done to a route earns a stamp" {
+  tab = open_tab("/?ride=prairie4.coast4.quarry1-20-boxcar")
+  for label in [
+    "Add a rail",
+    "Remove a rail",
+    "Add a section",
+    "Prairie, 48 ft rails",
+    "Section 3, Coast, 4 rails",
+    "Remove section 3",
+  ] {
+    tab.click(label)
+  }
+
+  tab.drag(css(".section", text: "Quarry ×1"), css(".sections li:first-child .section"))
+  expect tab.address() == "/?ride=quarry1.prairie4.prairie4-20-boxcar"
+  expect selected(tab) == "Section 1, Quarry, 1 rail" and stamped(tab).is_empty()
+}
+
+test "the route's controls are disabled at their limits" {
+  tab = open_tab("/?ride=coast2-20")
+  expect tab.is_disabled("Remove section 1")
+  tab.click("Remove a rail")
+  expect tab.is_disabled("Remove a rail") and tab.texts(css("#rail-count")) == ["1 rail"]
+  for _ in 0..7 {
+    tab.click("Add a rail")
+    tab.click("Add a section")
+  }
+
+  expect tab.address() == "/?ride=coast2.coast3.coast4.coast5.coast6.coast7.coast8.coast8-20"
+  expect tab.is_disabled("Add a rail") and tab.is_disabled("Add a section")
+  tab.click("Remove section 1")
+  expect tab.is_enabled("Add a section") and selected(tab) == "Section 7, Coast, 8 rails"
+}
+
+test "a route is laid by keyboard, and a section keeps the focus as it passes its twin" {
+  tab = open_tab("/?ride=prairie4.coast2-20-boxcar")
+  tab.focus("Add a section")
+  tab.press("enter")
+  for key in ["tab", "space", "right", "right", "space", "tab", "space"] { tab.press(key) }
+
+  expect sections(tab) == ["Prairie ×4", "Coast ×2", "Prairie ×4"]
+  expect selected(tab) == "Section 3, Prairie, 4 rails"
+  tab.press_in("Add a rail", "enter")
+  tab.press_in("Remove section 1", "enter")
+  expect tab.address() == "/?ride=coast2.prairie5-20-boxcar"
+}
+
+test "a route is laid by touch" {
+  tab = open_blank_tab()
+  tab.add_touch_screen()
+  tab.resize(390, 800)
+  tab.visit("/?ride=prairie4.coast2-20-boxcar")
+  for label in [
+    "Section 2, Coast, 2 rails",
+    "Add a section",
+    "Summit, 72 ft rails",
+    "Add a rail",
+    "Remove section 1",
+  ] {
+    tab.tap(label)
+  }
+
+  expect sections(tab) == ["Coast ×2", "Summit ×3"]
+  tab.finger_down("Section 2, Summit, 3 rails", 10.0, 10.0)
+  wait(1s)
+  tab.finger_move(css(".sections li:first-child"), 10.0, 10.0)
+  wait(100ms)
+  tab.finger_up()
+  expect tab.address() == "/?ride=summit3.coast2-20-boxcar"
 }
