@@ -8,6 +8,7 @@ import ./views/book { Book }
 import ./views/cab { Cab }
 import ./views/scene { Scene }
 import ./views/score { Score }
+import ./views/sheet { Sheet }
 import ./views/yard { Yard }
 
 with Speaker = WebSpeaker {}
@@ -24,6 +25,7 @@ view Page() {
       <Score/>
       <Yard/>
     </div>
+    <Sheet/>
     <Book/>
     <toasts.ToastList/>
   </main>
