@@ -13,7 +13,7 @@ import ./views/yard { Yard }
 
 with Speaker = WebSpeaker {}
 
-// No handler or task makes a clack of its own, or moves the train without sounding its clacks.
+// No handler or task makes a clack of its own, or rolls the train without sounding its clacks.
 claim never uses Speaker.play except [playing.play_stretch]
 claim never uses ride.Ride.advance except [playing.play_stretch]
 

@@ -41,6 +41,13 @@ pub fn Ride.change_route(edit self, from: Route, to: Route) {
   @distance = @distance / lap_specks(from) * lap_specks(to) + @distance % lap_specks(from)
 }
 
+// Puts the train back where a ride starts.
+pub fn Ride.restart(edit self) {
+  claim self == Ride { speed: old @speed, time: old @time }
+
+  @distance = 0
+}
+
 fn lap_specks(route: Route) -> Int { route.lap() * specks_per_foot }
 
 // Lets time pass, and gives the clacks that it brings.

@@ -47,9 +47,12 @@ pub fn get_going() {
   if @notch == 0 { set_throttle(easy_notch) }
 }
 
-pub fn change_route(from: Route, to: Route) {
+pub fn change_route(from: Route, to: Route) { jump((edit ride) => ride.change_route(from, to)) }
+pub fn go_from_the_top() { jump((edit ride) => ride.restart()) }
+
+fn jump(move: fn(edit Ride)) {
   before = @journey.distance
-  @journey.change_route(from, to)
+  move(edit @journey)
   @feet_lost += in_feet(before - @journey.distance)
 }
 

@@ -264,3 +264,32 @@ test "a section that's removed from under the train takes whole laps off" {
   expect next_clacks(140ms).is_empty()
   expect next_clacks(600ms) == [(72, 0), (32, 8), (48, 24)]
 }
+
+test "from the top keeps the speed, makes no clack, and plays the first bar's clacks again" {
+  set_time_limit(120s)
+  tab = set_off_on_two_tracks()
+  mark = css(".sheet [aria-current=true] .bar-number")
+  wait(8s)
+  before = heard().size
+  expect tab.texts(mark) == ["7"]
+  tab.click("From the top")
+  expect tab.texts(mark) == ["1"] and tab.texts(css("#speed")) == ["32"] and heard().size == before
+
+  // The first clacks are 8 feet on, which takes 0.17 seconds.
+  expect next_clacks(140ms).is_empty() and tab.texts(mark) == ["1"]
+  expect next_clacks(1500ms) == [(8, 0), (72, 0), (32, 24), (48, 40), (8, 48), (72, 64)]
+  expect tab.texts(mark) == ["2"]
+}
+
+test "from the top puts a standing train back too, and leaves an example an example" {
+  tab = open_tab("/")
+  tab.set_frame_rate(20)
+  start = speed_and_place(tab)
+  tab.click("Hear Shuffle")
+  wait(3s)
+  tab.key_down("b")
+  wait(1s)
+  expect speed_and_place(tab) != start
+  tab.click("From the top")
+  expect speed_and_place(tab) == start and tab.is_enabled("Back to my train")
+}

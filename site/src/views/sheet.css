@@ -4,11 +4,12 @@ header {
   display: flex;
   flex-wrap: wrap;
   gap: 0.3rem 1rem;
-  align-items: baseline;
+  align-items: center;
   margin-bottom: 0.5rem;
 }
 
 header p { flex: 1 1 12rem; color: var(--faded-ink); font-size: 0.85rem; }
+header button { background: var(--ink); color: var(--paper); }
 
 ol {
   display: grid;

@@ -1,6 +1,8 @@
 // The whole lap, with each bar drawn from its beginning.
+import icons { Icon }
 import ../rules/tune { TuneBar }
 import ../state/depot
+import ../state/driver
 import ../state/position
 
 // The longest of the route's bars is drawn this wide, and the others to the same scale.
@@ -19,6 +21,9 @@ pub view Sheet() {
         "A lap is {depot.laid.lap().with_commas()} ft, with {@clacks.with_commas()} clacks in "
         "{depot.bars.size.with_noun("bar", "bars")}."
       </p>
+      <button class="small" on.click={driver.go_from_the_top()}>
+        <Icon name={icons.skip_back}/>"From the top"
+      </button>
     </header>
     <ol>
       for index, bar in depot.bars key index {

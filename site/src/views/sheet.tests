@@ -66,6 +66,19 @@ test "the mark is on bar 1 until the engine clacks, and then follows the sound r
   }
 }
 
+test "a change just after the lap has come round leaves the mark on the last bar" {
+  tab = open_tab("/?ride=quarry2-20")
+  tab.set_frame_rate(20)
+  tab.press("1")
+
+  // The nose is 4 feet into the second lap, and the sound is a foot behind it.
+  wait(6s)
+  tab.click("Add a rail")
+  expect marked(tab) == ["3"]
+  wait(600ms)
+  expect marked(tab) == ["1"]
+}
+
 const largest = "/?ride=summit8.quarry8.coast8.forest8.summit8.quarry8.prairie8.quarry8-150-diner-diner-diner-diner-diner"
 
 test "the longest tune is all there on a phone, and nothing scrolls sideways" {
