@@ -21,6 +21,13 @@ const busy = {
   ].flatMap(([vehicle, offsets]) => offsets.map((offset) => ({ vehicle, offset }))),
 }
 
+// The longest train on a route of as many rails as there can be.
+const largest = {
+  address: "/?ride=summit8.quarry8.coast8.forest8.summit8.quarry8.prairie8.quarry8-150-diner-diner-diner-diner-diner",
+  rails: [72, 32, 64, 36, 72, 32, 48, 32].flatMap((rail) => Array(8).fill(rail)),
+  offsets: [8, 32, ...[40, 92, 144, 196, 248].flatMap((front) => [8, 12, 16, 36, 40, 44].map((at) => front + at))],
+}
+
 const lagSeconds = 0.1
 const silence = 0.001
 
@@ -71,6 +78,26 @@ await withSite(process.env.SITE, preload, async (visit) => {
       }
     })
   }
+
+  await test("the largest tune keeps its beat through a whole lap, and into the next", async () => {
+    const lap = 3104
+    const joints = largest.rails.map((_, i) => largest.rails.slice(0, i).reduce((sum, rail) => sum + rail, 0))
+    const due = [-lap, 0, lap]
+      .flatMap((start) => joints.flatMap((joint) => largest.offsets.map((offset) => start + joint + offset)))
+      .filter((foot) => foot > 0 && secondsToGo(foot) <= 36)
+      .sort((a, b) => a - b)
+    const sounds = await visit(largest.address, async () => {
+      await studio.keyDown("Digit8")
+      await studio.wait(36_000, 100)
+      return studio.sounds()
+    })
+
+    assert.equal(due.filter((foot) => foot <= lap).length, 2048)
+    assert.equal(sounds.length, due.length)
+    for (const [i, { time }] of sounds.entries()) {
+      assertNear(time, secondsToGo(due[i]) + lagSeconds, 0.001, `clack ${i}'s time`)
+    }
+  })
 
   for (const stallMs of [120, 149, 1000]) {
     await test(`stalls of ${stallMs} ms neither drop clacks nor bunch them`, async () => {

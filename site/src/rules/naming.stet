@@ -51,6 +51,11 @@ fn closest_fit(stored: [Pattern], clacks: [Size], track: Track) -> Fit? {
   var best: Fit? = none
   for pattern in stored {
     for index, downbeat in clacks {
+      // One stray clack rules most patterns out, which keeps a long tune quick to name.
+      if turns[index].any(tick => nearest_gap(tick, pattern.notes) >= miss_to_beat(best)) {
+        continue
+      }
+
       miss = distance(turns[index], pattern.notes)
       if miss < miss_to_beat(best) { best = Fit { pattern, downbeat, miss } }
     }

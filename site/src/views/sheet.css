@@ -11,7 +11,9 @@ header {
 header p { flex: 1 1 12rem; color: var(--faded-ink); font-size: 0.85rem; }
 header button { background: var(--ink); color: var(--paper); }
 
+/* In a layer of their own, thousands of dots aren't painted again with each frame of the ride. */
 ol {
+  will-change: transform;
   display: grid;
   grid-template-columns: repeat(auto-fill, minmax(min(17rem, 100%), 1fr));
   gap: 0.3rem;
@@ -21,6 +23,7 @@ ol {
 }
 
 li {
+  contain: content;
   display: grid;
   grid-template: auto 1fr / auto minmax(0, 1fr);
   gap: 0 0.4rem;
