@@ -26,7 +26,13 @@ footer button { flex: none; background: var(--ink); color: var(--paper); }
 .lane circle.lit { fill: white; stroke: var(--paint); stroke-width: 7; }
 .playhead { fill: var(--signal); }
 
+/* Where bars differ, each line has its own room, so that the controls below don't move as they play. */
+.varied header { display: grid; grid-template: 2.5rem 1.3rem / auto 1fr; }
+.varied #fit { grid-area: -2 / 1 / -1 / -1; margin-left: 0; }
+.varied #legend span { display: block; white-space: nowrap; }
+
 @media (max-width: 36rem) {
   .lane text, .ruler text { font-size: 21px; }
   #fit { flex-basis: 100%; }
+  .varied header { grid-template: 2.5rem 1.5rem 1.3rem / 1fr; }
 }

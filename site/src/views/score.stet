@@ -17,11 +17,13 @@ const lanes_height = 204.0
 const lanes_bottom = lanes_top + lanes_height
 
 pub view Score() {
-  // A screen reader would talk over the tune if it read out each bar's name.
-  live is_changing = driver.is_running and not depot.laid.has_one_track()
-  live which = if depot.laid.has_one_track() { "each" } else { "this" }
+  live is_varied = not depot.laid.has_one_track()
+  live which = if @is_varied { "this" } else { "each" }
 
-  <section class="score panel" aria-label="The bar">
+  // A screen reader would talk over the tune if it read out each bar's name.
+  live is_changing = @is_varied and driver.is_running
+
+  <section class="score panel" class.varied={@is_varied} aria-label="The bar">
     <header role="status" aria-live={if @is_changing { "off" } else { "polite" }}>
       if position.playing.fit is some(fit) {
         <h2 id="feel">{fit.pattern.feel.label}</h2>
@@ -35,7 +37,9 @@ pub view Score() {
     <WrittenBar/>
     <footer>
       <p id="legend">
-        "{position.playing.notes.size} clacks in {@which} {position.playing.track.rail} ft bar. "
+        <span>
+          "{position.playing.notes.size} clacks in {@which} {position.playing.track.rail} ft bar. "
+        </span>
         "Each dot is a clack, and a larger one is louder from your seat."
       </p>
       <button class="small" on.click={address.copy_link()}>

@@ -160,3 +160,20 @@ test "a screen reader isn't told each bar's name as a tune plays" {
   tab.press("1")
   expect tab.attribute(css(".score header"), "aria-live") == told
 }
+
+test "the controls below the large bar keep still as its name changes" {
+  set_time_limit(120s)
+  tab = open_tab("/?ride=coast3.summit1.forest2-20-hopper")
+  tab.resize(each(340, 390, 600, 1000), 800)
+  tab.set_frame_rate(10)
+  tab.press("8")
+  place = tab.bounding_box("Add a section")
+  var names = Set<Text>()
+  for _ in 0..16 {
+    wait(330ms)
+    _ = names.add(tab.texts(css("#feel"))[0])
+    expect tab.bounding_box("Add a section") == place
+  }
+
+  expect names.has("Cinquillo") and names.has("No name") and names.size > 2
+}
