@@ -51,12 +51,7 @@ fn closest_fit(stored: [Pattern], clacks: [Size], track: Track) -> Fit? {
   var best: Fit? = none
   for pattern in stored {
     for index, downbeat in clacks {
-      // One stray clack rules most patterns out, which keeps a long tune quick to name.
-      if turns[index].any(tick => nearest_gap(tick, pattern.notes) >= miss_to_beat(best)) {
-        continue
-      }
-
-      miss = distance(turns[index], pattern.notes)
+      miss = distance_under(miss_to_beat(best), turns[index], pattern.notes)
       if miss < miss_to_beat(best) { best = Fit { pattern, downbeat, miss } }
     }
   }
@@ -71,6 +66,15 @@ fn ticks_of(clacks: [Size], bar: Bar) -> List<Tick> {
   claim every index, clack in clacks { result[index] == bar.tick_of(clack) }
 
   clacks.map(clack => bar.tick_of(clack))
+}
+
+// The distance, or the limit if that's less. One stray clack rules most patterns out, which keeps a
+// long tune quick to name.
+fn distance_under(limit: Int, clacks: [Tick], notes: [Tick]) -> Int {
+  claim result == min(distance(clacks, notes), limit)
+
+  if clacks.any(clack => nearest_gap(clack, notes) >= limit) { return limit }
+  min(distance(clacks, notes), limit)
 }
 
 // How far apart two rhythms are, which is the furthest that a note of either is from the other's.

@@ -123,7 +123,7 @@ pub spec fn sounds_once_each(
   }
 }
 
-spec fn times_sounded(clacks: [Clack], axle: Int, joint: Int) -> Int {
+pub spec fn times_sounded(clacks: [Clack], axle: Int, joint: Int) -> Int {
   clacks.count(clack => clack.axle == axle and clack.joint == joint)
 }
 

@@ -39,6 +39,7 @@ pub fn Train.axles(self) -> List<Axle> {
   claim every i in 1..result.size { result[i - 1].offset < result[i].offset }
   claim result.size == Vehicle.engine.axles.size + @cars.sum(car => car.axles.size)
 
+  claim result.size > 0 and result[0].offset == Vehicle.engine.axles[0]
   claim every axle in result { 0 < axle.offset < @length() }
 
   @units().flat_map(unit => unit.axles())

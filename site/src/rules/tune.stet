@@ -1,6 +1,7 @@
 // A whole lap, written out. Each rail makes one bar, which begins as the engine's front axle meets
 // that rail's joint.
 import ./naming { Fit }
+import ./ride { Clack }
 import ./route { Rail, Route, Spot }
 import ./track { Track }
 import ./train { Axle, Train }
@@ -15,30 +16,141 @@ pub data Note { axle: Axle, foot: Size }
 pub data TuneBar { track: Track, notes: List<Note>, fit: Fit? }
 
 pub fn write(train: Train, route: Route) -> List<TuneBar> {
+  claim result.size == route.rails().size
+  claim every index, rail in route.rails() { is_written(result[index], train.axles(), route, rail) }
+
+  // Each bar is named from its own clacks, and a tie goes to the one that's listed first.
+  claim every bar in result {
+    naming.is_named(bar.fit, bar.notes.map(note => note.foot), bar.track) and is_in_order(bar.notes)
+  }
+
   axles = train.axles()
   route.rails().map(rail => write_bar(axles, route, rail))
 }
 
 fn write_bar(axles: [Axle], route: Route, rail: Rail) -> TuneBar {
+  proved require every i in 1..axles.size { axles[i - 1].offset < axles[i].offset }
+  claim is_written(result, axles, route, rail) and is_in_order(result.notes)
+  claim naming.is_named(result.fit, result.notes.map(note => note.foot), result.track)
+
   var notes = List<Note>()
-  for axle in axles {
-    for foot in 0..rail.track.rail {
-      if route.has_joint_at(rail.joint + lead + foot - axle.offset) {
-        notes.push(Note { axle, foot })
+  for index, axle in axles {
+    invariant is_in_order(notes)
+    invariant every note in notes {
+      axles[..index].has(note.axle) and note.foot < rail.track.rail
+    }
+
+    invariant every earlier in axles[..index] { has_its_notes(notes, earlier, route, rail) }
+
+    prove every earlier in axles[..index] { earlier.offset < axle.offset }
+    added = notes_of(axle, route, rail)
+    prove every foot in 0..rail.track.rail { times_written(notes, axle, foot) == 0 }
+    prove every earlier in axles[..index] {
+      every foot in 0..rail.track.rail { times_written(added, earlier, foot) == 0 }
+    }
+
+    spec before = notes
+    notes.extend(added)
+    prove every other in axles {
+      every foot in 0..rail.track.rail {
+        times_written(notes, other, foot)
+          == times_written(before, other, foot) + times_written(added, other, foot)
       }
     }
   }
 
-  TuneBar {
-    track: rail.track,
-    notes,
-    fit: naming.name_clacks(notes.map(note => note.foot), rail.track),
+  fit = naming.name_clacks(notes.map(note => note.foot), rail.track)
+  TuneBar { track: rail.track, notes, fit }
+}
+
+fn notes_of(axle: Axle, route: Route, rail: Rail) -> List<Note> {
+  claim has_its_notes(result, axle, route, rail) and is_in_order(result)
+  claim every note in result { note.axle == axle and note.foot < rail.track.rail }
+
+  var notes = List<Note>()
+  for foot in 0..rail.track.rail {
+    invariant is_in_order(notes) and every note in notes { note.axle == axle and note.foot < foot }
+    invariant every done in 0..foot {
+      times_written(notes, axle, done)
+        == Int(route.is_joint(rail.joint + lead + done - axle.offset))
+    }
+
+    prove times_written(notes, axle, foot) == 0
+    if route.has_joint_at(rail.joint + lead + foot - axle.offset) {
+      notes.push(Note { axle, foot })
+    }
   }
+
+  notes
 }
 
 // The bar that's playing when the nose is at this place, and how much of it has been played. Until
 // the engine first clacks, the train is counting in to the first bar.
 pub fn playing_at(route: Route, nose: Int) -> Spot {
+  claim result.index < route.rails().size
+  claim if nose < lead { result.index == 0 } else { result == route.locate(nose - lead) }
+
   if nose >= lead { return route.locate(nose - lead) }
   Spot { index: 0, feet: (nose - lead).floor_mod(route.sections[0].track.rail) }
+}
+
+// Whether the bar has a note for each time that an axle is on a joint during it, and no others.
+spec fn is_written(bar: TuneBar, axles: [Axle], route: Route, rail: Rail) -> Bool {
+  bar.track == rail.track
+    and (every note in bar.notes { axles.has(note.axle) and note.foot < rail.track.rail })
+    and every axle in axles { has_its_notes(bar.notes, axle, route, rail) }
+}
+
+spec fn has_its_notes(notes: [Note], axle: Axle, route: Route, rail: Rail) -> Bool {
+  every foot in 0..rail.track.rail {
+    times_written(notes, axle, foot) == Int(route.is_joint(rail.joint + lead + foot - axle.offset))
+  }
+}
+
+spec fn times_written(notes: [Note], axle: Axle, foot: Int) -> Int {
+  notes.count(note => note.axle == axle and note.foot == foot)
+}
+
+spec fn is_in_order(notes: [Note]) -> Bool {
+  every i in 1..notes.size {
+    notes[i - 1].axle.offset < notes[i].axle.offset
+      or (notes[i - 1].axle == notes[i].axle and notes[i - 1].foot < notes[i].foot)
+  }
+}
+
+// At each foot of a ride, on any lap and at any speed, each axle sounds just as the tune has it
+// there.
+pub proof fn tune_is_what_sounds(
+  train: Train,
+  route: Route,
+  clacks: [Clack],
+  from: Int,
+  to: Size,
+  nose: Size,
+) {
+  require ride.sounds_once_each(clacks, train.axles(), route, from, to), from < nose <= to
+
+  spec spot = route.locate(nose - lead)
+  claim every index, axle in train.axles() {
+    ride.times_sounded(clacks, index, nose - axle.offset)
+      == times_written(write(train, route)[spot.index].notes, axle, spot.feet)
+  }
+
+  // The same note is played in every lap.
+  spec first_lap = route.rails()[spot.index].joint + lead + spot.feet
+  prove every axle in train.axles() {
+    route.is_joint(nose - axle.offset) == route.is_joint(first_lap - axle.offset)
+  } by {
+    laps_are_alike(route.lap(), nose - lead, lead - axle.offset)
+  }
+}
+
+proof fn laps_are_alike(lap: Int, place: Int, feet: Int) {
+  require lap > 0
+  claim (place + feet).floor_mod(lap) == (place.floor_mod(lap) + feet).floor_mod(lap)
+}
+
+// A bar begins just when the engine's front axle meets a joint.
+pub proof fn bar_begins_with_front_axle(train: Train, route: Route, nose: Size) {
+  claim (route.locate(nose - lead).feet == 0) == route.is_joint(nose - train.axles()[0].offset)
 }
