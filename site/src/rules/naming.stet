@@ -191,6 +191,10 @@ pub proof fn same_loop_has_same_name(one: Train, one_bar: Bar, other: Train, oth
     // the earliest of the closest.
     same_loop_has_same_misses(pattern, other.offsets(), other_bar, one.offsets(), one_bar)
   }
+
+  spec name = name_feel(one, one_bar.track)
+  spec other_name = name_feel(other, other_bar.track)
+  prove name?.miss == other_name?.miss
 }
 
 // Whether one of the others is at each place in the bar where one of the clacks is.

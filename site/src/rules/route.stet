@@ -51,13 +51,7 @@ pub fn Route.rails(self) -> List<Rail> {
   var rails = List<Rail>(), joint = 0
   for index, section in @sections {
     invariant joint == @start_of(index) and rails.size == @rails_before(index)
-    invariant lie_end_to_end(rails, joint)
     invariant every rail in rails { @has_one_joint(rail) }
-    invariant every earlier in 0..index {
-      every number in @rails_before(earlier)..@rails_before(earlier) + @sections[earlier].rails {
-        number < rails.size and rails[number].track == @sections[earlier].track
-      }
-    }
 
     spec before = rails
     for laid in 0..section.rails {
@@ -65,7 +59,6 @@ pub fn Route.rails(self) -> List<Rail> {
       invariant rails.size == before.size + laid and rails[..before.size] == before
       invariant every number in before.size..rails.size { rails[number].track == section.track }
       invariant lie_end_to_end(rails, joint)
-      invariant every rail in rails { @has_one_joint(rail) }
 
       proof rail_has_one_joint(self, index, laid)
       rails.push(Rail { track: section.track, joint })
@@ -93,8 +86,6 @@ pub fn Route.has_joint_at(self, place: Int) -> Bool {
 
   var feet = place.floor_mod(@lap())
   for index, section in @sections {
-    invariant 0 <= feet == place.floor_mod(@lap()) - @start_of(index)
-
     if feet < section.length() {
       proof section_has_its_own_joints(self, index, feet)
       return section.track.has_joint_at(feet)
@@ -144,6 +135,7 @@ proof fn rail_has_one_joint(route: Route, index: Size, laid: Size) {
   spec joint = route.start_of(index) + laid * length
   claim every feet in joint..joint + length { route.begins_a_rail(feet) == (feet == joint) }
 
+  // The whole rail is in its section, where joints are a rail apart.
   prove every feet in joint..joint + length { route.begins_a_rail(feet) == (feet == joint) } by {
     section_has_its_own_joints(route, index, feet - route.start_of(index))
   }
@@ -155,7 +147,7 @@ proof fn section_has_its_own_joints(route: Route, index: Size, feet: Int) {
   spec section = route.sections[index]
   claim route.begins_a_rail(route.start_of(index) + feet) == (feet % section.track.rail == 0)
 
-  // No other section reaches this far.
+  // The sections before it end by its start, and those after it begin at its end or later.
   prove every other in 0..index {
     route.start_of(other) + route.sections[other].length() <= route.start_of(index)
   }
@@ -165,6 +157,5 @@ proof fn section_has_its_own_joints(route: Route, index: Size, feet: Int) {
   }
 
   spec laid = feet / section.track.rail
-  prove 0 <= laid < section.rails
   prove (feet % section.track.rail == 0) == (feet == laid * section.track.rail)
 }

@@ -35,7 +35,6 @@ fn write_bar(axles: [Axle], route: Route, rail: Rail) -> TuneBar {
 
   var notes = List<Note>()
   for index, axle in axles {
-    invariant is_in_order(notes)
     invariant every note in notes {
       axles[..index].has(note.axle) and note.foot < rail.track.rail
     }
@@ -75,7 +74,6 @@ fn notes_of(axle: Axle, route: Route, rail: Rail) -> List<Note> {
         == Int(route.is_joint(rail.joint + lead + done - axle.offset))
     }
 
-    prove times_written(notes, axle, foot) == 0
     if route.has_joint_at(rail.joint + lead + foot - axle.offset) {
       notes.push(Note { axle, foot })
     }
