@@ -31,8 +31,8 @@ It's written in Stet, whose pages are experimental. It has been tried only in Ch
 
 **Each axle sounds exactly once for each joint that it crosses,** including where sections meet and where the lap comes round. Every rail begins with a joint, so a change of rails travels down the train and makes a fill.
 
-- *Proved:* A train lists each of its vehicles' axles once, in its right place. Any stretch of a ride gives one clack for each axle and each joint that it reached, and no others, whatever the throttle and brake are doing. The speaker is handed each of those clacks once, and no other code can hand it any. While the speaker says that its sound is stopped, the train keeps its place and speed.
-- *Only tested:* That the page joins its stretches end to end, with the train and track that you chose. That the speaker reports the browser's sound truly, and books each clack with Web Audio.
+- *Proved:* A train lists each of its vehicles' axles once, in its right place. A route has its sections' rails end to end, with a joint where each begins and nowhere else, in every lap. Any stretch of a ride gives one clack for each axle and each joint that it reached, and no others, whatever the throttle and brake are doing. The speaker is handed each of those clacks once, and no other code can hand it any. While the speaker says that its sound is stopped, the train keeps its place and speed. The rules for changing the route and for *From the top* put the nose where they should, and keep its speed.
+- *Only tested:* That the page joins its stretches end to end, with the train and route that you chose, and uses those two rules. That the speaker reports the browser's sound truly, and books each clack with Web Audio.
 - *One exception:* In a browser with no Web Audio the train rides in silence, and the page says "This browser can't play sound".
 
 **Distances are whole units, and another steady speed alters only the tempo.** Cars, axles, rails and the seat are in whole feet, and the train's progress is a whole number of far smaller units.
@@ -44,36 +44,41 @@ It's written in Stet, whose pages are experimental. It has been tried only in Ch
 
 The tune's panel draws each bar from its beginning, and marks the one that's playing, which is bar 1 until the engine first clacks. The large bar, its name, the book's highlight and "bars a minute" follow that one. The large bar is drawn from its downbeat, or from its beginning if it has no name.
 
+- *Proved:* For any train and route, the tune has one bar for each rail, and a bar begins just when the engine's front axle meets a joint. At every foot of a ride, on any lap and whatever the speed, each axle sounds just if the tune has its note at that foot of that bar. The tune has no other notes. The rule for the bar that's playing gives the one that the nose's place is in, or bar 1 before the engine's first clack.
+- *Only tested:* Drawing the tune and the large bar, and that the mark, the gauge and the book keep time with the sound.
+
 **Each bar's name is the closest stored pattern to its own clacks, or none if all are too far off.** Any of its clacks may be the downbeat. A pattern's miss is the furthest that a clack is from its nearest note, or a note from its nearest clack. More than a thirty-second of the bar is too far. Among equally close patterns the earlier one wins, with feels in the book's order and a feel's bars in their stored order. Only then does the downbeat whose axle is nearer the front win, and of two clacks of one axle, the earlier.
 
 A name needn't have one clack for each note: several clacks may stand for one note, or one clack for two notes. The staff shows the named pattern, with the real clacks as dots below it. That's deliberate, as are the stored bars and the thirty-second.
 
-- *Proved:* For any train and track, the miss is measured that way from all the axles, no stored pattern at any axle's downbeat is closer than the named one, and there's no name just when all are too far off. Ties are broken that way. Two trains that clack out the same loop have the same name, whichever axle starts it, and on any rails. An axle's place in the bar is just where it meets a joint.
-- *Only tested:* Reading the stored patterns from their text, in the book's order, which is compared with a slow model. Showing the name and the forecasts, and drawing the bar.
+- *Proved:* For every bar of any tune, and every forecast, the miss is measured that way from all its clacks, no stored pattern at any clack's downbeat is closer than the named one, and there's no name just when all are too far off. Ties are broken that way. Two trains that clack out the same loop have the same forecast, whichever axle starts it, and on any rails. In a forecast, an axle's place in the bar is just where it meets a joint.
+- *Only tested:* Reading the stored patterns from their text, in the book's order, which is compared with a slow model. That a forecast is the name of every bar on a route of that track alone. Showing the name and the forecasts.
 
 **Nearer axles are louder.** At equal distances, all nine kinds of vehicle are within 1 dB of one another by A-weighted energy. So between two kinds, the nearer axle is sure to sound the louder only if its volume is higher by more than that.
 
-- *Proved:* From any seat on any train, a nearer axle gets a higher volume than a further one, and none gets less than 8% of full volume. Each clack is handed to the speaker with its own axle's volume and vehicle. The seat is always on the train. The rule for changing the cars or the track keeps its distance from the front, unless the train gets too short.
+- *Proved:* From any seat on any train, a nearer axle gets a higher volume than a further one, and none gets less than 8% of full volume. Each clack is handed to the speaker with its own axle's volume and vehicle. The seat is always on the train. The rule for changing the cars or the route keeps its distance from the front, unless the train gets too short.
 - *Only tested:* That the yard uses that rule, that Web Audio is given that volume, the side that a clack comes from, and that each kind of vehicle has its own tone. The 1 dB limit, which is measured on each voice's samples and on what Chromium renders. That no voice clips, and nor does a busy train with the horn over it.
 
 **The setup that you set aside is never lost by changing an example, swapping or reloading.**
 
-- *Proved:* The rules for changing the cars, the track or the seat leave it as it was, and so does the one for going from one example to another. The button's rule brings it back, and neither loses a setup of yours nor makes an example yours. An example sets aside the setup of yours that was showing.
+- *Proved:* The rules for changing the cars, the route or the seat leave it as it was, and so does the one for going from one example to another. The button's rule brings it back, and neither loses a setup of yours nor makes an example yours. An example sets aside the setup of yours that was showing.
 - *Only tested:* That each control uses its rule, the button's words, and keeping both setups in the address.
 
-The controls, the pictures, the horn, asking for sound, links and stamps are only tested. No rule rests on a check at run time. What's proved about the whole page takes it that Stet's vars and views work as documented.
+It's proved that the rules for laying a route change just the section that they should, stay within the limits, and keep the selection with its section. The controls, the pictures, the horn, asking for sound, links and stamps are only tested. No rule rests on a check at run time. What's proved about the whole page takes it that Stet's vars and views work as documented.
 
-The proofs and the page tests stop at the `Speaker` port. Past it, site/test/web_audio.mjs drives the built page in Chromium, on clocks of its own. It checks each clack that's booked, and renders the sound to check its strikes, their loudness, the horn's pitches and clipping. No test hears a real sound card. site/test/keyboards.mjs sends the key events of other keyboards.
+The proofs and the page tests stop at the `Speaker` port. Past it, site/test/web_audio.mjs drives the built page in Chromium, on clocks of its own. It checks each clack that's booked, and renders the sound to check its strikes, their loudness, the horn's pitches and clipping. No test hears a real sound card, or times a real frame. By hand, in headless Chromium on its own clocks, the largest tune kept its beat for a lap at notch 8, with no frame over 0.05 seconds. site/test/keyboards.mjs sends the key events of other keyboards.
 
 ## Where the brief was silent
 
 - The selection stays with its section as others are moved or removed. If it's removed itself, the next one is selected, or else the last. An example, a swap or a reload selects the first.
 - After *From the top*, bar 1 is marked until the engine clacks again, as at the start of a ride.
 - The landscape is that of the bar that's playing.
+- The tune's bars are drawn to one scale, and clacks that sound together are piled up.
+- While a route of several tracks is playing, a screen reader isn't told each bar's name.
 - The seat changes the accents, and never the name. It keeps its distance from the front as cars change, unless the train gets too short for it.
 - A feel may have several stored bars, such as a shuffle of two beats or of four. The book shows one.
 - The brake overrides the throttle while it's held, and the train pulls away again afterward.
-- The clacks and the picture run a tenth of a second behind the controls, which keeps the beat even. If the page stalls for longer, so does the train, as it can when a slow device changes cars.
+- The clacks and the picture run a tenth of a second behind the controls, which keeps the beat even. If the page stalls for longer, so does the train, as it can when a slow device changes cars or a long route.
 - If the sound device sticks, the train waits for it. The device's own delay isn't made up for, so on a slow one the sound trails the picture.
 - The address takes the seat once it has rested for 0.4 seconds, and every other change at once.
 - A hidden tab plays on, unless the browser slows its timers.

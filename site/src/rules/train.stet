@@ -45,7 +45,12 @@ pub fn Train.axles(self) -> List<Axle> {
   @units().flat_map(unit => unit.axles())
 }
 
-pub fn Train.offsets(self) -> List<Size> { @axles().map(axle => axle.offset) }
+pub fn Train.offsets(self) -> List<Size> {
+  claim result.size == @axles().size
+  claim every index, axle in @axles() { result[index] == axle.offset }
+
+  @axles().map(axle => axle.offset)
+}
 
 pub fn Unit.axles(self) -> List<Axle> {
   @vehicle.axles.map(place => Axle { offset: @front + place, unit: @number, vehicle: @vehicle })
