@@ -5,13 +5,16 @@ A web page where a train is the drum kit. Each axle clacks as it crosses a rail 
 - **Drive.** Press *All aboard!*, or set the throttle with its slider or the keys 0 to 8. Hold B to brake.
 - **Make up a train** of the engine and up to five cars, and drag them into order. Each car and track shows the feel that it would bring.
 - **Lay a route** of one to eight sections, each of one to eight rails of one of five tracks. The last leads back to the first, making a lap. *From the top* puts the train back where a ride starts, at the same speed.
-- **Move your seat** by clicking or dragging along the train. That moves the accents.
+- **Move your seat** by clicking or dragging along the train. That changes which axles are loudest.
+- **Hear where "one" is** with *Accent the downbeat*, the switch by the large bar. A bell rings with each bar's downbeat, and the tune's panel puts a diamond round its dot.
 - **Sound the horn** with H, or play its five chimes with A, S, D, F and G. Every control is on the screen too.
 - **Fill the pattern book.** It has sixteen feels. Press one to hear it, or make it yourself to earn its stamp.
 
 One section is selected, initially the first. The track buttons set its track, and two more add and remove its rails. *Add a section* puts a copy after it, and selects that. Sections are put in order as cars are, and any but a lone one can be removed. Forecasts and stamps go by the selected section's track, as if it were the whole route. Only changing the cars or a section's track earns a stamp.
 
 A ride starts with the nose at the route's start, and the rest of the train back along the route's end. A change takes effect at once, even at speed, and makes no clack. The nose keeps its distance into the lap, less whole laps if the route is now too short. That goes for examples and swaps too.
+
+*Accent the downbeat* takes effect at once, even at speed, and makes no sound of its own. It's off when the page opens, and isn't part of the setup or the address. Examples and swaps leave it as it is. It earns no stamp, and doesn't make an example yours.
 
 A key that types a letter from A to Z, in either case, works the control that has that letter printed on it, or none. Any other key, such as a digit or a Cyrillic letter, goes by its place on a QWERTY keyboard. Letting go of a key always releases what it held.
 
@@ -54,6 +57,10 @@ A name needn't have one clack for each note: several clacks may stand for one no
 - *Proved:* For every bar of any tune, and every forecast, the miss is measured that way from all its clacks, no stored pattern at any clack's downbeat is closer than the named one, and there's no name just when all are too far off. Ties are broken that way. Two trains that clack out the same loop have the same forecast, whichever axle starts it, and on any rails. In a forecast, an axle's place in the bar is just where it meets a joint.
 - *Only tested:* Reading the stored patterns from their text, in the book's order, which is compared with a slow model. That a forecast is the name of every bar on a route of that track alone. Showing the name and the forecasts.
 
+**With *Accent the downbeat* on, each bar has exactly one accented clack, and it's the one that the tune marks, on every lap and at any speed.** That's the clack that the large bar is drawn from: the downbeat of a named bar, or the engine's front axle in a bar with no name. Another axle that lands at the same moment isn't accented, and nor are the same axle's other clacks in a fill. Clacks that come before the engine's first in a ride count as the end of the last bar. The accents follow any change of cars or route, and stand out from any seat.
+
+**With it off, there's no accent and no mark, and every clack sounds as it would if there were no switch.**
+
 **Nearer axles are louder.** At equal distances, all nine kinds of vehicle are within 1 dB of one another by A-weighted energy. So between two kinds, the nearer axle is sure to sound the louder only if its volume is higher by more than that.
 
 - *Proved:* From any seat on any train, a nearer axle gets a higher volume than a further one, and none gets less than 8% of full volume. Each clack is handed to the speaker with its own axle's volume and vehicle. The seat is always on the train. The rule for changing the cars or the route keeps its distance from the front, unless the train gets too short.
@@ -75,7 +82,9 @@ The proofs and the page tests stop at the `Speaker` port. Past it, site/test/web
 - The landscape is that of the bar that's playing.
 - The tune's bars are drawn to one scale, and clacks that sound together are piled up.
 - While a route of several tracks is playing, a screen reader isn't told each bar's name.
-- The seat changes the accents, and never the name. It keeps its distance from the front as cars change, unless the train gets too short for it.
+- An accent is a bell that's struck with the clack, on the same side, and is as loud from every seat. The clack under it keeps its own volume, so nearer axles are still louder. Turning up the clack alone wouldn't do, since a far axle has a tenth of a near one's volume.
+- A clack is accented by the switch and the tune as they are when its axle meets the joint. So if a change moves the downbeat partway through a bar, that one bar may be heard with both accents, or neither.
+- The seat changes the volumes, and never the name or the downbeat. It keeps its distance from the front as cars change, unless the train gets too short for it.
 - A feel may have several stored bars, such as a shuffle of two beats or of four. The book shows one.
 - The brake overrides the throttle while it's held, and the train pulls away again afterward.
 - The clacks and the picture run a tenth of a second behind the controls, which keeps the beat even. If the page stalls for longer, so does the train, as it can when a slow device changes cars or a long route.
