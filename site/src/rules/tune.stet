@@ -13,7 +13,8 @@ pub const lead = 8
 pub data Note { axle: Axle, foot: Size }
 
 // The notes are in the order of their axles, from the nose, and one axle's are in order of time.
-pub data TuneBar { track: Track, notes: List<Note>, fit: Fit? }
+// `downbeat` is the one of them that the bar is counted from.
+pub data TuneBar { track: Track, notes: List<Note>, fit: Fit?, downbeat: Note }
 
 pub fn write(train: Train, route: Route) -> List<TuneBar> {
   claim result.size == route.rails().size
@@ -59,7 +60,12 @@ fn write_bar(axles: [Axle], route: Route, rail: Rail) -> TuneBar {
   }
 
   fit = naming.name_clacks(notes.map(note => note.foot), rail.track)
-  TuneBar { track: rail.track, notes, fit }
+
+  // Of the axles that land together, this finds the one that's nearest the nose. At the bar's
+  // beginning, that's the engine's front axle.
+  downbeat = notes.first_where(note => note.foot == (fit?.downbeat else 0))
+    else panic("a bar begins with a clack, and is named from one")
+  TuneBar { track: rail.track, notes, fit, downbeat }
 }
 
 fn notes_of(axle: Axle, route: Route, rail: Rail) -> List<Note> {

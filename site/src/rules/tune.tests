@@ -9,6 +9,9 @@ fn summary(bar: TuneBar) -> Text {
   "{bar.fit?.pattern.feel.label else "no name"}: {feet}"
 }
 
+// The downbeat's axle, and its foot of the bar.
+fn downbeat_of(bar: TuneBar) -> (Int, Int) { (bar.downbeat.axle.offset, bar.downbeat.foot) }
+
 const shuffle = Train { cars: [:boxcar] }
 
 expect Train {}.axles()[0].offset == lead
@@ -49,7 +52,15 @@ test "of two clacks of one axle that tie for the downbeat, the earlier wins" {
   // Four shuffles are 12 feet apart, and begin at 4, 16, 28 and 40.
   expect summary(bar) == "Shuffle: 0 0 4 12 16 24 24 28 36 40"
   expect bar.notes.filter(note => note.axle.offset == 96).map(note => note.foot) == [4, 40]
-  expect bar.fit?.downbeat == 4
+  expect bar.fit?.downbeat == 4 and downbeat_of(bar) == (96, 4)
+}
+
+test "a downbeat is one axle's clack, and is the engine's first in a bar with no name" {
+  // The boxcar lands with the engine in bar 1, and bar 5 has no name.
+  expect write(shuffle, laid([(:prairie, 4), (:coast, 4)])).map(downbeat_of)
+    == [(8, 0), (8, 0), (8, 0), (8, 0), (8, 0), (48, 40), (48, 40), (48, 40)]
+  expect write(Train { cars: [:boxcar, :tanker] }, laid([(:prairie, 1)])).map(downbeat_of)
+    == [(84, 28)]
 }
 
 test "a forecast is the name of every bar on a route of that track alone" (
@@ -107,6 +118,10 @@ fn expect_model_agrees(train: Train, route: Route) {
     preferred = notes.sorted_by(note => (note.axle.offset, note.foot))
     expect bars[index].track.rail == feet and bars[index].notes == preferred
     naming.expect_named_as_in_model(bars[index].fit, preferred.map(note => Int(note.foot)), feet)
+    expect bars[index].downbeat == match bars[index].fit {
+      some(fit) => notes.filter(note => note.foot == fit.downbeat).min_by(note => note.axle.offset)
+      none => Note { axle: train.axles()[0], foot: 0 }
+    }
   }
 }
 

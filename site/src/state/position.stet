@@ -14,4 +14,4 @@ pub live index = @spot.index
 pub live playing = depot.bars[@index]
 pub live played = F64(@spot.feet) + driver.place - F64(@nose)
 
-pub live written = Bar { track: @playing.track, downbeat: @playing.fit?.downbeat else 0 }
+pub live written = Bar { track: @playing.track, downbeat: @playing.downbeat.foot }
