@@ -5,15 +5,19 @@ import ../rules/seat
 import ../rules/setup { Setup }
 import ../rules/speed { Controls }
 import ../rules/train { Axle }
+import ../rules/tune { TuneBar }
 import ./speaker { Hit, Speaker }
 
 // Lets time pass, sounds the clacks that it brings, and returns them for the pictures. While the
-// sound is stopped, the train waits.
+// sound is stopped, the train waits. `bars` is the chosen setup's tune, which is too slow to write
+// out for each stretch.
 pub fn play_stretch(
   edit journey: Ride,
   ms: Size,
   controls: Controls,
   chosen: Setup,
+  bars: [TuneBar],
+  is_accenting: Bool,
 ) -> List<Clack> {
   // The clacks are the chosen train's on the chosen route.
   claim ride.sounds_once_each(
@@ -53,19 +57,26 @@ pub fn play_stretch(
   axles = chosen.train.axles()
   clacks = journey.advance(ms, controls, axles, chosen.route)
   if not clacks.is_empty() {
-    hits = clacks.map(clack => heard_from(chosen.seat, axles[clack.axle], clack.time))
+    hits = clacks.map(clack => {
+      axle = axles[clack.axle]
+      is_accented =
+        is_accenting and tune.is_downbeat(bars, chosen.route, axle, clack.joint + axle.offset)
+      heard_from(chosen.seat, axle, clack.time, is_accented)
+    })
+
     Speaker.play(hits, journey.time)
   }
 
   clacks
 }
 
-fn heard_from(place: Size, axle: Axle, time: Int) -> Hit {
+fn heard_from(place: Size, axle: Axle, time: Int, is_accented: Bool) -> Hit {
   Hit {
     vehicle: axle.vehicle,
     time,
     volume: seat.volume(place, axle.offset),
     pan: seat.pan(place, axle.offset),
+    is_accented,
   }
 }
 

@@ -2,7 +2,7 @@
 import ../rules/stock { Vehicle }
 
 // `time` is a millisecond of the ride.
-pub data Hit { vehicle: Vehicle, time: Int, volume: F64, pan: F64 }
+pub data Hit { vehicle: Vehicle, time: Int, volume: F64, pan: F64, is_accented: Bool = false }
 
 // The horn's five chimes, which make the chord of an American passenger engine.
 pub table Chime | note: Str | hertz: F64 | key_cap: Str {

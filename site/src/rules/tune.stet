@@ -98,6 +98,13 @@ pub fn playing_at(route: Route, nose: Int) -> Spot {
   Spot { index: 0, feet: (nose - lead).floor_mod(route.sections[0].track.rail) }
 }
 
+// Whether a clack of this axle, with the nose at this place, is its bar's downbeat. One that comes
+// before the engine's first is at the end of the last bar.
+pub fn is_downbeat(bars: [TuneBar], route: Route, axle: Axle, nose: Int) -> Bool {
+  spot = route.locate(nose - lead)
+  bars[spot.index].downbeat == Note { axle, foot: spot.feet }
+}
+
 // Whether the bar has a note for each time that an axle is on a joint during it, and no others.
 spec fn is_written(bar: TuneBar, axles: [Axle], route: Route, rail: Rail) -> Bool {
   bar.track == rail.track

@@ -129,3 +129,19 @@ test "any tune is written and named as the model does it" (train: Train, route: 
   set_time_limit(5m)
   expect_model_agrees(train, route)
 }
+
+test "of all the clacks in three laps, just each bar's own downbeat is taken for one" (
+  train: Train,
+  route: Route,
+) {
+  set_time_limit(5m)
+  bars = write(train, route)
+
+  // The lap that ends as the engine first clacks is the first of them.
+  var start = lead - route.lap()
+  for bar in bars + bars + bars {
+    expect bar.notes.filter(note => is_downbeat(bars, route, note.axle, start + note.foot))
+      == [bar.downbeat]
+    start += bar.track.rail
+  }
+}

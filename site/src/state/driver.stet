@@ -21,6 +21,7 @@ const glow_ms = 180
 data Flash { offset: Size, foot: Size, time: Int }
 
 pub var notch: Notch = 0
+pub var is_accenting = false
 pub var journey = Ride {}
 var clock_ms = 0
 var flashes = List<Flash>()
@@ -46,6 +47,8 @@ pub fn set_throttle(next: Notch) {
 pub fn get_going() {
   if @notch == 0 { set_throttle(easy_notch) }
 }
+
+pub fn set_accenting(is_on: Bool) { @is_accenting = is_on }
 
 pub fn change_route(from: Route, to: Route) { jump((edit ride) => ride.change_route(from, to)) }
 pub fn go_from_the_top() { jump((edit ride) => ride.restart()) }
@@ -102,7 +105,8 @@ fn catch_up() {
   now = read_clock()
   step = Speaker.allow(min(now - @clock_ms, longest_step_ms), @journey.time)
   @clock_ms = now
-  clacks = playing.play_stretch(edit @journey, step, @controls, depot.chosen)
+  clacks =
+    playing.play_stretch(edit @journey, step, @controls, depot.chosen, depot.bars, @is_accenting)
   update_pictures(clacks)
 }
 

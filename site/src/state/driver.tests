@@ -1,6 +1,7 @@
 import test_tabs { BrowserTab, css, open_tab, wait }
 import ../audio/listener { Listener, interrupted }
 import ../audio/speaker { Hit }
+import ../rules/route
 
 with test_tabs, Speaker = Listener {}
 
@@ -292,4 +293,117 @@ test "from the top puts a standing train back too, and leaves an example an exam
   expect speed_and_place(tab) != start
   tab.click("From the top")
   expect speed_and_place(tab) == start and tab.is_enabled("Back to my train")
+}
+
+const accent_switch = "Accent the downbeat"
+
+fn set_off_accented(link: Str, notch: Notch) -> BrowserTab {
+  tab = open_tab("/?ride={link}")
+  tab.set_frame_rate(20)
+  tab.click(accent_switch)
+  tab.press("{notch}")
+  tab
+}
+
+// How far a train had gone at each hit, if it pulled away in this notch and stayed in it.
+fn feet_gone(hits: [Hit], notch: Notch) -> List<Int> {
+  var replay = Ride {}
+  hits.map(hit => {
+    _ = replay.advance(hit.time - replay.time, Controls { notch }, [], route.plain(:prairie))
+    replay.foot()
+  })
+}
+
+// Each accented clack of such a ride: how far the train had gone, and the axle's offset.
+fn accents(notch: Notch, seat: Int = 0) -> List<(Int, Int)> {
+  hits = heard().filter(hit => hit.is_accented)
+  feet = feet_gone(hits, notch)
+  List.filled_by(hits.size, i => (feet[i], seat + feet_from_seat(hits[i])))
+}
+
+fn feet_from_seat(hit: Hit) -> Int {
+  (64.0 * hit.pan / (1.0 - hit.pan.abs())).round().to_int() else panic("a pan is less than 1")
+}
+
+test "the switch accents a shuffle's downbeats at any speed, and leaves its clacks as they were" {
+  (digit, time) = each((2, 5s), (8, 2550ms))
+  tab = set_off_accented("prairie-0-boxcar", digit)
+  wait(time)
+  expect feet_gone(heard(), digit) == [8, 24, 32, 48, 56, 72, 80, 96, 104]
+  expect offsets_heard() == [8, 72, 32, 48, 8, 72, 32, 48, 8]
+  expect accents(digit) == [(8, 8), (56, 8), (104, 8)]
+  expect tab.texts(css("#feel")) == ["Shuffle"]
+}
+
+test "a tresillo's accents are the boxcar's, and not the two clacks that land together" {
+  _ = set_off_accented("coast-44-boxcar", 4)
+  wait(4600ms)
+  expect feet_gone(heard(), 4)[..3] == [8, 8, 32]
+  expect accents(4, seat: 44) == [(48, 48), (112, 48), (176, 48)]
+}
+
+test "a bar with no name is accented from the engine, until the switch is turned off" {
+  is_turned_off = each(false, true)
+  tab = set_off_accented("forest-0-boxcar", 4)
+
+  // The nose is at 60 feet.
+  wait(1950ms)
+  if is_turned_off { tab.click(accent_switch) }
+  wait(550ms)
+  expect feet_gone(heard(), 4) == [8, 12, 32, 36, 44, 48, 68, 72, 80, 84]
+  expect accents(4) == [(8, 8), (44, 8), (80, 8)][..if is_turned_off { 2 } else { 3 }]
+}
+
+test "the switch takes effect at speed, and makes no sound of its own" {
+  tab = set_off_on_two_tracks()
+
+  // The nose is at 53 feet, just short of the second bar.
+  wait(1800ms)
+  before = heard()
+  tab.click(accent_switch)
+  expect heard() == before and before.size == 4 and accents(4).is_empty()
+  expect Speaker.hiss.calls.is_empty() and Speaker.set_horn.calls.is_empty()
+  wait(150ms)
+  expect accents(4) == [(56, 8)]
+}
+
+test "the accent moves from bar to bar, on every lap, and isn't shared with another axle" {
+  set_time_limit(120s)
+  _ = set_off_accented("prairie4.coast4-0-boxcar", 8)
+  wait(10_900ms)
+  lap = [(8, 8), (56, 8), (104, 8), (152, 8), (200, 8), (304, 48), (368, 48), (432, 48)]
+  expect accents(8) == lap + lap.map(((feet, offset)) => (feet + 448, offset))
+}
+
+test "in a fill, just one of the downbeat axle's clacks is accented" {
+  _ = set_off_accented("forest1.prairie2-0-tanker-caboose-ore", 4)
+
+  // The third bar is from 92 to 140 feet, and the axle that's 96 feet back clacks twice in it.
+  wait(3600ms)
+  expect feet_gone(heard().filter(hit => feet_from_seat(hit) == 96), 4) == [48, 96, 132]
+  expect accents(4).filter(((gone, _)) => gone >= 92) == [(96, 96)]
+}
+
+test "a clack before the engine's first is accented if it's the last bar's downbeat" {
+  tab = set_off_accented("prairie2.forest4-0-coach", 1)
+
+  // The last bar's downbeat is 30 feet into its 36, and the engine first clacks at 8 feet.
+  wait(700ms)
+  expect accents(1) == [(2, 74)]
+  tab.click("From the top")
+  wait(500ms)
+  expect accents(1).map(((_, offset)) => offset) == [74, 74]
+}
+
+test "the accents follow a change of cars, and a change of route" {
+  tab = set_off_accented("prairie-0-boxcar", 4)
+
+  // The nose is at 53 feet, and then at 147.
+  wait(1800ms)
+  tab.click("Couple Tanker")
+  wait(2s)
+  tab.click("Uncouple car 2, Tanker")
+  tab.click("Coast, 64 ft rails")
+  wait(2100ms)
+  expect accents(4) == [(8, 8), (84, 84), (132, 84), (176, 48), (240, 48)]
 }

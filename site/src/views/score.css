@@ -17,6 +17,10 @@ footer button { flex: none; background: var(--ink); color: var(--paper); }
 #fit { margin-left: auto; font-size: 0.85rem; font-weight: 600; }
 #legend { color: var(--faded-ink); font-size: 0.8rem; }
 
+.accent-switch { justify-self: start; padding-block: 0.4rem; font-weight: 600; }
+.accent-switch input { outline-color: var(--ink); }
+.accent-switch input:checked { background-color: var(--signal); }
+
 .guide { stroke: var(--ink); stroke-dasharray: 2 4; opacity: 0.6; }
 .ruler path { stroke: var(--ink); opacity: 0.08; }
 .ruler text { fill: var(--faded-ink); font-size: 13px; text-anchor: middle; }

@@ -35,6 +35,7 @@ pub view Score() {
       }
     </header>
     <WrittenBar/>
+    <AccentSwitch/>
     <footer>
       <p id="legend">
         <span>
@@ -47,6 +48,20 @@ pub view Score() {
       </button>
     </footer>
   </section>
+}
+
+// Without `autocomplete`, a browser may turn it on again as it comes back to the page.
+view AccentSwitch() {
+  <label class="accent-switch">
+    <input
+      type="checkbox"
+      role="switch"
+      autocomplete="off"
+      checked={driver.is_accenting}
+      on.change={driver.set_accenting(checked)}
+    />
+    "Accent the downbeat"
+  </label>
 }
 
 fn describe_miss(fit: Fit) -> Text {

@@ -1,4 +1,4 @@
-import test_tabs { BrowserTab, css, open_tab, wait }
+import test_tabs { BrowserTab, css, open_blank_tab, open_tab, role, wait }
 import ../audio/listener { Listener }
 import ../audio/speaker { Speaker }
 import ../rules/link
@@ -176,4 +176,37 @@ test "the controls below the large bar keep still as its name changes" {
   }
 
   expect names.has("Cinquillo") and names.has("No name") and names.size > 2
+}
+
+const accent_switch = "Accent the downbeat"
+
+test "the accent's switch works by mouse, keyboard and touch, and starts off" {
+  tab = open_blank_tab()
+  tab.add_touch_screen()
+  tab.resize(390, 800)
+  tab.visit("/")
+  expect tab.count(role(:switch, accent_switch)) == 1 and not tab.is_checked(accent_switch)
+  tab.click(accent_switch)
+  expect tab.is_checked(accent_switch)
+  tab.press_in(accent_switch, "space")
+  expect not tab.is_checked(accent_switch)
+  tab.tap(css(".accent-switch"))
+  expect tab.is_checked(accent_switch) and tab.value("Throttle") == "0"
+}
+
+test "the accent's switch is no part of the setup" {
+  tab = open_tab("/?ride=prairie-0-boxcar")
+  tab.set_frame_rate(10)
+  tab.click("Hear Polka")
+  address = tab.address()
+  tab.click(accent_switch)
+  wait(1s)
+  expect tab.address() == address and tab.texts(css("#stamp-count")) == ["0 of 16 found."]
+  for label in ["Back to my train", "Hear Waltz", "Couple Tanker", "My other train"] {
+    tab.click(label)
+    expect tab.is_checked(accent_switch)
+  }
+
+  tab.reload()
+  expect not tab.is_checked(accent_switch)
 }
