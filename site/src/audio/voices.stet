@@ -40,6 +40,10 @@ pub fn clack(vehicle: Vehicle) -> List<F32> {
     samples.push((thump(voice, time) + ring(voice, time) + grit) * edge_fade(index))
   }
 
+  to_peak(voice, samples)
+}
+
+fn to_peak(voice: Voice, samples: [F64]) -> List<F32> {
   highest = samples.map(sample => sample.abs()).max() else panic("a clack has samples")
   samples.map(sample => F32(voice.peak * sample / highest))
 }
@@ -60,6 +64,20 @@ fn ring(voice: Voice, time: F64) -> F64 {
 // A sound that began or ended abruptly would add a click of its own.
 fn edge_fade(index: Int) -> F64 {
   min(1.0, min(F64(index) / 12.0, F64(clack_samples - 1 - index) / 2000.0))
+}
+
+// The bell that's struck with an accented clack. It's higher than any wheel and rings for longer,
+// and its note is a B, which is in the horn's chord. It has to be louder than several near axles
+// that land together, which can be 9 dB over one.
+const bell_voice = Voice { thump: 0.0, ring: 1975.5, ring_time: 0.08, grit: 0.0, peak: 1.0 }
+
+pub fn bell() -> List<F32> {
+  samples = List.filled_by(
+    clack_samples,
+    index => ring(bell_voice, F64(index) / F64(sample_rate)) * edge_fade(index),
+  )
+
+  to_peak(bell_voice, samples)
 }
 
 // The brake's burst of air, which does for an open hi-hat.

@@ -70,6 +70,17 @@ test "every kind of vehicle is within 1 dB of every other, to the ear" {
   }
 }
 
+test "the bell is one strike that never clips, and is unlike any clack and far louder" {
+  set_time_limit(120s)
+  samples = bell()
+  expect peak(samples) <= 1.0 and samples.first() == 0.0 and samples.last() == 0.0
+
+  stretches = samples.chunks(sample_rate / 40).map(stretch => energy(stretch))
+  for i in 1..stretches.size { expect stretches[i] < stretches[i - 1] }
+  for vehicle in Vehicle.all { expect likeness(samples, clack(vehicle)) < 0.1 }
+  expect decibels(a_weighted_energy(samples) / a_weighted_energy(clack(:engine))) > 12.0
+}
+
 test "the brake's hiss never clips, and has died away by its end" {
   samples = hiss()
   expect samples.all(sample => -1.0 <= sample <= 1.0)

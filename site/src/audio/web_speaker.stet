@@ -10,7 +10,13 @@ const clack_level = 0.55
 const hiss_level = 0.2
 
 // `clacks` has a buffer for each vehicle, and every sound is connected to `bus`.
-data Rig { context: AudioContext, bus: AudioNode, clacks: List<AudioBuffer>, hiss: AudioBuffer }
+data Rig {
+  context: AudioContext,
+  bus: AudioNode,
+  clacks: List<AudioBuffer>,
+  bell: AudioBuffer,
+  hiss: AudioBuffer,
+}
 
 var built: Rig? = none
 var clock_offset: F64? = none
@@ -52,6 +58,9 @@ fn book(hits: [Hit], now: Int) {
   for hit in hits {
     when = max(0.0, offset + timing.seconds(hit.time))
     rig.play(rig.clacks[Int(hit.vehicle)], clack_level * hit.volume, hit.pan, when)
+
+    // The bell doesn't fade with distance, or a far axle's accent would be lost among near clacks.
+    if hit.is_accented { rig.play(rig.bell, clack_level, hit.pan, when) }
   }
 }
 
@@ -90,6 +99,7 @@ fn build_rig() -> Rig {
     context,
     bus: limiter,
     clacks: Vehicle.all.map(vehicle => buffer_of(voices.clack(vehicle))),
+    bell: buffer_of(voices.bell()),
     hiss: buffer_of(voices.hiss()),
   }
 }

@@ -1,0 +1,90 @@
+#!/usr/bin/env node
+// Drives the built page in Chromium, and checks how an accent sounds. A page test only sees that
+// the speaker was asked for one.
+import assert from "node:assert/strict"
+import { readFile } from "node:fs/promises"
+import { test } from "node:test"
+import { withSite } from "./support/chromium.mjs"
+
+const largest = "summit8.quarry8.coast8.forest8.summit8.quarry8.prairie8.quarry8-150-diner-diner-diner-diner-diner"
+
+// From a seat that isn't over an axle, only the bell is played at full volume.
+const isBell = ({ gain }) => gain > 0.4399
+
+const preload = await readFile(new URL("support/studio.js", import.meta.url), "utf8")
+
+await withSite(process.env.SITE, preload, async (visit) => {
+  const ride = (link, { flips, notch, ms }) => visit(`/?ride=${link}`, async (flips, notch, ms) => {
+    for (let done = 0; done < flips; done++) await studio.tap("[role=switch]")
+    await studio.keyDown(`Digit${notch}`)
+    await studio.wait(ms, 100)
+    return studio.sounds()
+  }, flips, notch, ms)
+
+  const placings = (sounds) => sounds.map(({ time, gain, pan }) => ({ time, gain, pan }))
+
+  await test("a bell is struck with each downbeat, on its side, and the clacks are unchanged", async () => {
+    const [off, on, offAgain] = [
+      await ride("coast-44-boxcar", { flips: 0, notch: 8, ms: 3300 }),
+      await ride("coast-44-boxcar", { flips: 1, notch: 8, ms: 3300 }),
+      await ride("coast-44-boxcar", { flips: 2, notch: 8, ms: 3300 }),
+    ]
+
+    // The boxcar's front axle has the fourth clack of every four.
+    assert.equal(off.length, 12)
+    assert.deepEqual(on, off.flatMap((clack, i) =>
+      i % 4 === 3 ? [clack, { ...clack, voice: 2, gain: on[4].gain }] : [clack]))
+    assert.ok(isBell(on[4]))
+    assert.deepEqual(offAgain, off)
+  })
+
+  await test("the switch makes no sound of its own", async () => {
+    assert.deepEqual(await ride("prairie-20-boxcar", { flips: 3, notch: 0, ms: 1000 }), [])
+  })
+
+  await test("the largest tune has a bell for each bar of its lap, and keeps its beat", async () => {
+    // The nose has gone 3,113 feet, which is just past the second lap's first clack.
+    const off = await ride(largest, { flips: 0, notch: 8, ms: 34_500 })
+    const on = await ride(largest, { flips: 1, notch: 8, ms: 34_500 })
+    assert.deepEqual(placings(on.filter((sound) => !isBell(sound))), placings(off))
+    assert.equal(on.filter(isBell).length, 64 + 1)
+  })
+
+  // In the first two the downbeat is far from the seat. In the others, five axles near the seat land
+  // together, which is as loud as clacks get. Each ride is a bar long, and has its downbeat at the
+  // moment with this index.
+  for (const [link, ms, downbeat] of [
+    ["coast-80-boxcar", 5500, 2],
+    ["prairie-300-diner-diner-diner-diner-diner", 4300, 1],
+    ["quarry-128-caboose-caboose-caboose-caboose-caboose", 3000, 1],
+    ["quarry-132-tanker-tanker-tanker-tanker-tanker", 3000, 1],
+    ["forest-156-diner-ore-diner-ore-diner", 3300, 7],
+  ]) {
+    await test(`the accent is 3 dB over every other moment of its bar, in ${link}`, async () => {
+      const decibels = await visit(`/?ride=${link}`, async (ms) => {
+        await studio.tap("[role=switch]")
+        await studio.keyDown("Digit1")
+        await studio.wait(ms, 100)
+        const moments = [...new Set(studio.sounds().map(({ time }) => time))]
+        const tape = await studio.record()
+        return moments.map((time) => tape.loudness(time, time + 0.2))
+      }, ms)
+
+      const [accent] = decibels.splice(downbeat, 1)
+      assert.ok(decibels.length >= 2)
+      assert.ok(accent - Math.max(...decibels) >= 3, `it's ${accent} dB, among ${decibels}`)
+    })
+  }
+
+  await test("an accent on five near axles doesn't clip at full speed, with the horn over it", async () => {
+    const peak = await visit("/?ride=quarry-128-caboose-caboose-caboose-caboose-caboose", async () => {
+      await studio.tap("[role=switch]")
+      await studio.keyDown("Digit8")
+      await studio.keyDown("KeyH")
+      await studio.wait(4000, 100)
+      return (await studio.record()).peak(0, 5)
+    })
+
+    assert.ok(0.5 < peak && peak < 1, `the peak is ${peak}`)
+  })
+})
