@@ -40,6 +40,7 @@ li[aria-current="true"] { border-color: var(--signal); background: white; }
 .bar-number, .unnamed { color: var(--faded-ink); }
 .unnamed { font-weight: 400; }
 
-svg { grid-column: 1 / -1; align-self: end; width: 100%; height: auto; }
+svg { grid-column: 1 / -1; align-self: end; width: 100%; height: auto; overflow: visible; }
 path { fill: none; stroke: var(--faded-ink); }
 circle { fill: var(--paint); stroke: var(--ink); stroke-width: 0.8; }
+.accent { stroke: var(--ink); stroke-width: 2.5; }

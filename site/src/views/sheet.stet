@@ -1,6 +1,6 @@
 // The whole lap, with each bar drawn from its beginning.
 import icons { Icon }
-import ../rules/tune { TuneBar }
+import ../rules/tune { Note, TuneBar }
 import ../state/depot
 import ../state/driver
 import ../state/position
@@ -20,6 +20,7 @@ pub view Sheet() {
       <p id="lap">
         "A lap is {depot.laid.lap().with_commas()} ft, with {@clacks.with_commas()} clacks in "
         "{depot.bars.size.with_noun("bar", "bars")}."
+        if driver.is_accenting { " A diamond marks each downbeat." }
       </p>
       <button class="small" on.click={driver.go_from_the_top()}>
         <Icon name={icons.skip_back}/>"From the top"
@@ -39,27 +40,42 @@ pub view Sheet() {
   </section>
 }
 
-// Clacks that sound together are piled up, with the one that's nearest the nose at the bottom.
+// Clacks that sound together are piled up, with the one that's nearest the nose at the bottom. So a
+// downbeat is always on the line.
 view Dots(bar: TuneBar, longest: Int) {
   live feet = bar.notes.map(note => note.foot)
   live levels =
     List.filled_by(@feet.size, index => @feet[..index].count(foot => foot == @feet[index]))
   live height = ((@levels.max() else 0) + 1) * dot_spacing + 8
   live spoken_feet = @feet.sorted().map(foot => "{foot}").join(", ")
+  live spoken_accent = if driver.is_accenting {
+    ", with the {bar.downbeat.axle.vehicle.label.lower_ascii()}'s at {bar.downbeat.foot} accented"
+  } else {
+    ""
+  }
 
   <svg
     viewBox="-8 {8 - @height} {full_width + 12} {@height}"
     role="img"
-    aria-label="Clacks at {@spoken_feet} feet of {bar.track.rail}"
+    aria-label="Clacks at {@spoken_feet} feet of {bar.track.rail}{@spoken_accent}"
   >
     <path d="M0 -7V7M0 0H{bar.track.rail * full_width / longest}m0 -7V7"/>
     for index, note in bar.notes key index {
       <circle
         class="paint-{note.axle.vehicle.name}"
-        cx={F64(note.foot * full_width) / F64(longest)}
+        cx={across(note, longest)}
         cy={-@levels[index] * dot_spacing}
         r={dot_radius}
       />
     }
+    if driver.is_accenting {
+      <path
+        class="accent"
+        transform="translate({across(bar.downbeat, longest)} 0)"
+        d="M-8 0L0 -8L8 0L0 8z"
+      />
+    }
   </svg>
 }
+
+fn across(note: Note, longest: Int) -> F64 { F64(note.foot * full_width) / F64(longest) }

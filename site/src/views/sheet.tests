@@ -90,3 +90,53 @@ test "the longest tune is all there on a phone, and nothing scrolls sideways" {
   expect tab.is_disabled("Add a section")
   expect not tab.overflows_horizontally(css("html, .panel, .sheet li, .sections, .rails"))
 }
+
+const accent_switch = "Accent the downbeat"
+
+// Expects just one mark in each bar, round the dot of this vehicle that's this far across.
+fn expect_accents(tab: BrowserTab, dots: [(Text, Int)]) {
+  expect tab.count(css(".sheet .accent")) == dots.size
+  for index, (vehicle, x) in dots {
+    bar = ".sheet li:nth-child({index + 1})"
+    expect tab.attribute(css("{bar} .accent"), "transform") == "translate({x} 0)"
+    expect tab.count(css("{bar} .paint-{vehicle}[cx='{x}'][cy='0']")) == 1
+  }
+}
+
+test "while the switch is on, each bar's downbeat is marked, and nothing sounds" {
+  tab = open_tab("/?ride=prairie4.coast4-20-boxcar")
+  unmarked = written(tab)
+  expect_accents(tab, [])
+  tab.click(accent_switch)
+
+  // A foot is 4.5 wide. In bar 1, the boxcar's dot is piled on the engine's.
+  expect_accents(tab, List.filled(5, (Text("engine"), 0)) + List.filled(3, (Text("boxcar"), 180)))
+  expect written(tab)[0] == "{unmarked[0]}, with the engine's at 0 accented"
+  expect written(tab)[5] == "{unmarked[5]}, with the boxcar's at 40 accented"
+  expect tab.texts(css("#lap"))[0].ends_with("8 bars. A diamond marks each downbeat.")
+  wait(1s)
+  expect Speaker.play.calls.is_empty()
+  tab.click(accent_switch)
+  expect_accents(tab, [])
+  expect written(tab) == unmarked
+}
+
+test "the marks follow a change of cars" {
+  tab = open_tab("/?ride=prairie-20-boxcar")
+  tab.click(accent_switch)
+  expect_accents(tab, List.filled(4, (Text("engine"), 0)))
+  tab.click("Couple Tanker")
+
+  // A foot is 6 wide.
+  expect tab.texts(css("#feel")) == ["Swing"]
+  expect_accents(tab, List.filled(4, (Text("tanker"), 28 * 6)))
+}
+
+test "the longest tune has a mark in every bar, and still fits a small phone" {
+  set_time_limit(120s)
+  tab = open_tab(largest)
+  tab.resize(340, 800)
+  tab.click(accent_switch)
+  expect tab.count(css(".sheet .accent")) == 64 and tab.count(css(".sheet circle")) == 2048
+  expect not tab.overflows_horizontally(css("html, .panel, .sheet li"))
+}
