@@ -47,6 +47,15 @@ pub fn play_stretch(
       and are_heard_as(call.args.hits, result, chosen.train.axles(), chosen.seat)
   }
 
+  // While the switch is on, the downbeats are accented. No other clack ever is.
+  claim every call in Speaker.play.calls {
+    every index, clack in result {
+      axle = chosen.train.axles()[clack.axle]
+      call.args.hits[index].is_accented
+        == (is_accenting and tune.is_downbeat(bars, chosen.route, axle, clack.joint + axle.offset))
+    }
+  }
+
   // Wherever the seat is, no clack is too faint to hear or louder than full volume.
   claim before Speaker.play(hits, _) {
     every hit in hits { 0.08 <= hit.volume <= 1.0 }

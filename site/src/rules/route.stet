@@ -47,6 +47,7 @@ pub fn Route.rails(self) -> List<Rail> {
   // They lie end to end and fill the lap, and each has a joint at its beginning and nowhere else.
   claim result.size > 0 and lie_end_to_end(result, @lap())
   claim every rail in result { @has_one_joint(rail) }
+  claim every rail in result { rail.end() <= @lap() and @is_joint(rail.joint) }
 
   var rails = List<Rail>(), joint = 0
   for index, section in @sections {

@@ -17,6 +17,7 @@ pub data Note { axle: Axle, foot: Size }
 pub data TuneBar { track: Track, notes: List<Note>, fit: Fit?, downbeat: Note }
 
 pub fn write(train: Train, route: Route) -> List<TuneBar> {
+  claim never panics
   claim result.size == route.rails().size
   claim every index, rail in route.rails() { is_written(result[index], train.axles(), route, rail) }
 
@@ -25,13 +26,19 @@ pub fn write(train: Train, route: Route) -> List<TuneBar> {
     naming.is_named(bar.fit, bar.notes.map(note => note.foot), bar.track) and is_in_order(bar.notes)
   }
 
+  // Each has one of them as its downbeat.
+  claim every bar in result { has_its_downbeat(bar, train.axles()[0]) }
+
   axles = train.axles()
+  prove axles[0].offset == lead and every rail in route.rails() { route.is_joint(rail.joint) }
   route.rails().map(rail => write_bar(axles, route, rail))
 }
 
 fn write_bar(axles: [Axle], route: Route, rail: Rail) -> TuneBar {
   proved require every i in 1..axles.size { axles[i - 1].offset < axles[i].offset }
+  proved require axles.size > 0 and axles[0].offset == lead and route.is_joint(rail.joint)
   claim is_written(result, axles, route, rail) and is_in_order(result.notes)
+  claim has_its_downbeat(result, axles[0])
   claim naming.is_named(result.fit, result.notes.map(note => note.foot), result.track)
 
   var notes = List<Note>()
@@ -60,12 +67,21 @@ fn write_bar(axles: [Axle], route: Route, rail: Rail) -> TuneBar {
   }
 
   fit = naming.name_clacks(notes.map(note => note.foot), rail.track)
+  prove times_written(notes, axles[0], 0) == 1
+  prove notes.has(Note { axle: axles[0], foot: 0 })
+  prove every axle in axles { axle == axles[0] or axle.offset > lead }
+  TuneBar { track: rail.track, notes, fit, downbeat: first_note_at(fit?.downbeat else 0, notes) }
+}
 
-  // Of the axles that land together, this finds the one that's nearest the nose. At the bar's
-  // beginning, that's the engine's front axle.
-  downbeat = notes.first_where(note => note.foot == (fit?.downbeat else 0))
-    else panic("a bar begins with a clack, and is named from one")
-  TuneBar { track: rail.track, notes, fit, downbeat }
+// Of the axles that land together, it's the note of the one that's nearest the nose.
+fn first_note_at(foot: Size, notes: [Note]) -> Note {
+  proved require is_in_order(notes) and any note in notes { note.foot == foot }
+  claim notes.has(result) and result.foot == foot
+  claim every note in notes {
+    if note.foot == foot { result.axle.offset <= note.axle.offset }
+  }
+
+  notes.first_where(note => note.foot == foot) else panic("a note is there")
 }
 
 fn notes_of(axle: Axle, route: Route, rail: Rail) -> List<Note> {
@@ -118,6 +134,19 @@ spec fn has_its_notes(notes: [Note], axle: Axle, route: Route, rail: Rail) -> Bo
   }
 }
 
+// Whether the downbeat is the clack that the bar is named from, and of those that land with it the
+// nearest to the nose. In a bar with no name, it's the front axle's, which begins the bar.
+spec fn has_its_downbeat(bar: TuneBar, front: Axle) -> Bool {
+  bar.notes.has(bar.downbeat)
+    and if bar.fit is some(fit) {
+      bar.downbeat.foot == fit.downbeat and every note in bar.notes {
+        if note.foot == fit.downbeat { bar.downbeat.axle.offset <= note.axle.offset }
+      }
+    } else {
+      bar.downbeat == Note { axle: front, foot: 0 }
+    }
+}
+
 spec fn times_written(notes: [Note], axle: Axle, foot: Int) -> Int {
   notes.count(note => note.axle == axle and note.foot == foot)
 }
@@ -159,6 +188,69 @@ pub proof fn tune_is_what_sounds(
 proof fn laps_are_alike(lap: Int, place: Int, feet: Int) {
   require lap > 0
   claim (place + feet).floor_mod(lap) == (place.floor_mod(lap) + feet).floor_mod(lap)
+}
+
+proof fn whole_laps_are_dropped(lap: Int, laps: Int, place: Int) {
+  require lap > 0
+  claim (laps * lap + place).floor_mod(lap) == place.floor_mod(lap)
+}
+
+// Throughout any bar of any lap, a clack is taken for a downbeat just if it's the one that the tune
+// has for that bar. The clacks before the engine's first are in lap -1.
+pub proof fn each_bar_has_one_downbeat(
+  bars: [TuneBar],
+  route: Route,
+  lap: Int,
+  index: Size,
+  axle: Axle,
+  nose: Size,
+) {
+  require bars.size == route.rails().size, index < bars.size
+
+  spec rail = route.rails()[index]
+  spec foot = nose - (lap * route.lap() + rail.joint + lead)
+  claim if 0 <= foot < rail.track.rail {
+    is_downbeat(bars, route, axle, nose)
+      == (axle == bars[index].downbeat.axle and foot == bars[index].downbeat.foot)
+  }
+
+  if 0 <= foot < rail.track.rail {
+    whole_laps_are_dropped(route.lap(), lap, rail.joint + foot)
+    prove (nose - lead).floor_mod(route.lap()) == rail.joint + foot
+    prove route.locate(nose - lead) == Spot { index, feet: foot }
+  }
+}
+
+// That clack sounds once, at any speed, in the stretch of the ride that reaches it.
+pub proof fn each_downbeat_sounds_once(
+  bars: [TuneBar],
+  train: Train,
+  route: Route,
+  clacks: [Clack],
+  from: Int,
+  to: Int,
+  lap: Int,
+  index: Size,
+  nose: Size,
+) {
+  require bars == write(train, route), index < bars.size
+  require ride.sounds_once_each(clacks, train.axles(), route, from, to)
+
+  spec rail = route.rails()[index]
+  spec downbeat = bars[index].downbeat
+  claim downbeat.foot < rail.track.rail and train.axles().has(downbeat.axle)
+  claim every number, axle in train.axles() {
+    if axle == downbeat.axle and nose == lap * route.lap() + rail.joint + lead + downbeat.foot {
+      ride.times_sounded(clacks, number, nose - axle.offset) == Int(from < nose <= to)
+    }
+  }
+
+  prove is_written(bars[index], train.axles(), route, rail) and bars[index].notes.has(downbeat)
+  prove times_written(bars[index].notes, downbeat.axle, downbeat.foot) > 0
+  spec joint = rail.joint + lead + downbeat.foot - downbeat.axle.offset
+  prove route.is_joint(joint)
+  proof whole_laps_are_dropped(route.lap(), lap, joint)
+  prove route.is_joint(lap * route.lap() + joint)
 }
 
 // A bar begins just when the engine's front axle meets a joint.
