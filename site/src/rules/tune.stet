@@ -30,7 +30,6 @@ pub fn write(train: Train, route: Route) -> List<TuneBar> {
   claim every bar in result { has_its_downbeat(bar, train.axles()[0]) }
 
   axles = train.axles()
-  prove axles[0].offset == lead and every rail in route.rails() { route.is_joint(rail.joint) }
   route.rails().map(rail => write_bar(axles, route, rail))
 }
 
@@ -67,6 +66,8 @@ fn write_bar(axles: [Axle], route: Route, rail: Rail) -> TuneBar {
   }
 
   fit = naming.name_clacks(notes.map(note => note.foot), rail.track)
+
+  // The front axle's note begins the bar, and every other axle is behind it.
   prove times_written(notes, axles[0], 0) == 1
   prove notes.has(Note { axle: axles[0], foot: 0 })
   prove every axle in axles { axle == axles[0] or axle.offset > lead }
@@ -245,12 +246,12 @@ pub proof fn each_downbeat_sounds_once(
     }
   }
 
+  // It's written, so its axle is on a joint then in the first lap, and so in every lap.
   prove is_written(bars[index], train.axles(), route, rail) and bars[index].notes.has(downbeat)
   prove times_written(bars[index].notes, downbeat.axle, downbeat.foot) > 0
   spec joint = rail.joint + lead + downbeat.foot - downbeat.axle.offset
   prove route.is_joint(joint)
   proof whole_laps_are_dropped(route.lap(), lap, joint)
-  prove route.is_joint(lap * route.lap() + joint)
 }
 
 // A bar begins just when the engine's front axle meets a joint.
