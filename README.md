@@ -59,9 +59,15 @@ A name needn't have one clack for each note: several clacks may stand for one no
 
 **With *Accent the downbeat* on, each bar has exactly one accented clack, and it's the one that the tune marks, on every lap and at any speed.** That's the clack that the large bar is drawn from: the downbeat of a named bar, or the engine's front axle in a bar with no name. Another axle that lands at the same moment isn't accented, and nor are the same axle's other clacks in a fill. Clacks that come before the engine's first in a ride count as the end of the last bar. The accents follow any change of cars or route, and stand out from any seat.
 
-**With it off, there's no accent and no mark, and every clack sounds as it would if there were no switch.**
+- *Proved:* For any train and route, each bar of the tune has one of its notes as its downbeat, chosen that way. In any lap, that clack sounds once in the stretch of the ride that reaches it, whatever the speed, and no other clack of the bar is taken for a downbeat. While the switch is on, the speaker is told to accent just the clacks that are.
+- *Only tested:* That the page plays by the switch's setting, and by the tune of the train and route that are showing. Drawing the mark on that note, and ringing the bell for it. That the accent stands out: in what Chromium renders of five rides, with far downbeats or the loudest piles of clacks, it's at least 3 dB over every other moment of its bar by A-weighted energy, and it doesn't clip with the horn over it.
 
-**Nearer axles are louder.** At equal distances, all nine kinds of vehicle are within 1 dB of one another by A-weighted energy. So between two kinds, the nearer axle is sure to sound the louder only if its volume is higher by more than that.
+**With the switch off, the page sounds as it would without one.**
+
+- *Proved:* With it off, the speaker is told to accent no clack. On or off, it's handed the same clacks, each with its own time, vehicle, volume and side.
+- *Only tested:* That Web Audio is given nothing more for a clack that isn't accented, and that the switch makes no sound and is no part of the setup.
+
+**Nearer axles are louder.** At equal distances, all nine kinds of vehicle are within 1 dB of one another by A-weighted energy. So between two kinds, the nearer axle is sure to sound the louder only if its volume is higher by more than that. An accent's bell is no axle's sound, and is as loud from every seat.
 
 - *Proved:* From any seat on any train, a nearer axle gets a higher volume than a further one, and none gets less than 8% of full volume. Each clack is handed to the speaker with its own axle's volume and vehicle. The seat is always on the train. The rule for changing the cars or the route keeps its distance from the front, unless the train gets too short.
 - *Only tested:* That the yard uses that rule, that Web Audio is given that volume, the side that a clack comes from, and that each kind of vehicle has its own tone. The 1 dB limit, which is measured on each voice's samples and on what Chromium renders. That no voice clips, and nor does a busy train with the horn over it.
@@ -73,7 +79,7 @@ A name needn't have one clack for each note: several clacks may stand for one no
 
 It's proved that the rules for laying a route change just the section that they should, stay within the limits, and keep the selection with its section. The controls, the pictures, the horn, asking for sound, links and stamps are only tested. No rule rests on a check at run time. What's proved about the whole page takes it that Stet's vars and views work as documented.
 
-The proofs and the page tests stop at the `Speaker` port. Past it, site/test/web_audio.mjs drives the built page in Chromium, on clocks of its own. It checks each clack that's booked, and renders the sound to check its strikes, their loudness, the horn's pitches and clipping. No test hears a real sound card, or times a real frame. By hand, in headless Chromium on its own clocks, the largest tune kept its beat for a lap at notch 8, with no frame over 0.05 seconds. site/test/keyboards.mjs sends the key events of other keyboards.
+The proofs and the page tests stop at the `Speaker` port. Past it, site/test/web_audio.mjs drives the built page in Chromium, on clocks of its own. It checks each clack that's booked, and renders the sound to check its strikes, their loudness, the horn's pitches and clipping. site/test/accents.mjs does the same for the accent's bell. No test hears a real sound card, or times a real frame. By hand, in headless Chromium on its own clocks, the largest tune kept its beat for a lap at notch 8, with no frame over 0.05 seconds. site/test/keyboards.mjs sends the key events of other keyboards.
 
 ## Where the brief was silent
 
