@@ -32,35 +32,37 @@ It's written in Stet, whose pages are experimental. It has been tried only in Ch
 
 ## The rules
 
+The proofs about clacks, the tune and accents follow a *stretch* of the ride, which is what the page plays in one frame, with one train on one route. It's only tested that the page joins its stretches end to end, and plays each with the train, route and tune that are showing.
+
 **Each axle sounds exactly once for each joint that it crosses,** including where sections meet and where the lap comes round. Every rail begins with a joint, so a change of rails travels down the train and makes a fill.
 
-- *Proved:* A train lists each of its vehicles' axles once, in its right place. A route has its sections' rails end to end, with a joint where each begins and nowhere else, in every lap. Any stretch of a ride gives one clack for each axle and each joint that it reached, and no others, whatever the throttle and brake are doing. The speaker is handed each of those clacks once, and no other code can hand it any. While the speaker says that its sound is stopped, the train keeps its place and speed. The rules for changing the route and for *From the top* put the nose where they should, and keep its speed.
-- *Only tested:* That the page joins its stretches end to end, with the train and route that you chose, and uses those two rules. That the speaker reports the browser's sound truly, and books each clack with Web Audio.
+- *Proved:* A train lists each of its vehicles' axles once, in its right place. A route has its sections' rails end to end, with a joint where each begins and nowhere else, in every lap. Any stretch of a ride gives one clack for each axle and each joint that it reached, and no others, whatever the throttle and brake are doing. The speaker is handed each of those clacks once, and no other code can hand it any. While the speaker says that its sound is stopped, the train keeps its place and speed. The rule for changing the route keeps the nose's distance into the lap, less whole laps, and the one for *From the top* puts it at the start. Both keep its speed.
+- *Only tested:* That the page uses those two rules, and that the first measures a lap correctly. That the speaker reports the browser's sound truly, and books each clack with Web Audio.
 - *One exception:* In a browser with no Web Audio the train rides in silence, and the page says "This browser can't play sound".
 
 **Distances are whole units, and another steady speed alters only the tempo.** Cars, axles, rails and the seat are in whole feet, and the train's progress is a whole number of far smaller units.
 
-- *Proved:* Which clacks sound depends only on the distance covered. At a steady speed the train covers its speed times the time, and each clack is handed to the speaker with its distance divided by that speed, rounded up to a millisecond. For a stretch of up to a tenth of a second, in a ride of up to three years, the sum that puts a clack on the audio clock never gives a time that has passed. Nor does it ever pull a clack back toward the earlier ones.
-- *Only tested:* How many miles an hour each notch gives, the gauges, that the ride keeps up with the clock in stretches that short, that the speaker uses that sum, and that clacks aren't put off, so the beat stays even and prompt.
+- *Proved:* Which clacks sound depends only on the distance covered. At a steady speed the train covers its speed times the time, and each clack's time is its distance divided by that speed, rounded up to a millisecond. The rule for booking a clack on the audio clock never moves it closer to the earlier ones. Nor does it book one for the past, if a stretch is at most a tenth of a second and the ride at most three years.
+- *Only tested:* How many miles an hour each notch gives, the gauges, that the ride keeps up with the clock in stretches that short, that the speaker uses that rule, and that no clack is booked late. So an even beat is only tested.
 
 **The written tune is exactly what sounds, on every lap and at any speed.** Each rail makes one bar. It begins as the engine's front axle meets that rail's joint, and has every clack from then until just before the next bar begins. So in a fill an axle may clack several times, or never.
 
 The tune's panel draws each bar from its beginning, and marks the one that's playing, which is bar 1 until the engine first clacks. The large bar, its name, the book's highlight and "bars a minute" follow that one. The large bar is drawn from its downbeat, or from its beginning if it has no name.
 
-- *Proved:* For any train and route, the tune has one bar for each rail, and a bar begins just when the engine's front axle meets a joint. At every foot of a ride, on any lap and whatever the speed, each axle sounds just if the tune has its note at that foot of that bar. The tune has no other notes. The rule for the bar that's playing gives the one that the nose's place is in, or bar 1 before the engine's first clack.
+- *Proved:* For any train and route, the tune has one bar for each rail, and a bar begins just when the engine's front axle meets a joint. At every foot of a ride, on any lap and whatever the speed, an axle sounds if the tune has its note there, and not otherwise. The tune has no other notes. The rule for the bar that's playing gives the one whose rail is under the engine's front axle, or bar 1 before the engine's first clack.
 - *Only tested:* Drawing the tune and the large bar, and that the mark, the gauge and the book keep time with the sound.
 
 **Each bar's name is the closest stored pattern to its own clacks, or none if all are too far off.** Any of its clacks may be the downbeat. A pattern's miss is the furthest that a clack is from its nearest note, or a note from its nearest clack. More than a thirty-second of the bar is too far. Among equally close patterns the earlier one wins, with feels in the book's order and a feel's bars in their stored order. Only then does the downbeat whose axle is nearer the front win, and of two clacks of one axle, the earlier.
 
 A name needn't have one clack for each note: several clacks may stand for one note, or one clack for two notes. The staff shows the named pattern, with the real clacks as dots below it. That's deliberate, as are the stored bars and the thirty-second.
 
-- *Proved:* For every bar of any tune, and every forecast, the miss is measured that way from all its clacks, no stored pattern at any clack's downbeat is closer than the named one, and there's no name just when all are too far off. Ties are broken that way. Two trains that clack out the same loop have the same forecast, whichever axle starts it, and on any rails. In a forecast, an axle's place in the bar is just where it meets a joint.
+- *Proved:* For every bar of any tune, and every forecast, the miss is measured that way from all its clacks, no stored pattern at any clack's downbeat is closer than the named one, and a name is given unless all are too far off. Ties are broken that way. Two trains that clack out the same loop have the same forecast, whichever axle starts it, and on any rails. In a forecast, an axle's place in the bar is just where it meets a joint.
 - *Only tested:* Reading the stored patterns from their text, in the book's order, which is compared with a slow model. That a forecast is the name of every bar on a route of that track alone. Showing the name and the forecasts.
 
-**With *Accent the downbeat* on, each bar has exactly one accented clack, and it's the one that the tune marks, on every lap and at any speed.** That's the clack that the large bar is drawn from: the downbeat of a named bar, or the engine's front axle in a bar with no name. Another axle that lands at the same moment isn't accented, and nor are the same axle's other clacks in a fill. Clacks that come before the engine's first in a ride count as the end of the last bar. The accents follow any change of cars or route, and stand out from any seat.
+**With *Accent the downbeat* on, each bar has exactly one accented clack, and it's the one that the tune marks, on every lap and at any speed.** That's the clack that the large bar is drawn from: the downbeat of a named bar, or the engine's front axle in a bar with no name. Another axle that lands at the same moment isn't accented, and nor are the same axle's other clacks in a fill. Clacks that come before the engine's first in a ride count as the end of the last bar. The accents follow any change of cars or route at once, so a bar that's changed as it plays may be heard with two accents, or none. They stand out from any seat.
 
 - *Proved:* For any train and route, each bar of the tune has one of its notes as its downbeat, chosen that way. In any lap, that clack sounds once in the stretch of the ride that reaches it, whatever the speed, and no other clack of the bar is taken for a downbeat. While the switch is on, the speaker is told to accent just the clacks that are.
-- *Only tested:* That the page plays by the switch's setting, and by the tune of the train and route that are showing. Drawing the mark on that note, and ringing the bell for it. That the accent stands out: in what Chromium renders of five rides, with far downbeats or the loudest piles of clacks, it's at least 3 dB over every other moment of its bar by A-weighted energy, and it doesn't clip with the horn over it.
+- *Only tested:* That the page plays by the switch's setting. Drawing the mark on that note, and ringing the bell for it. That the accent stands out: in what Chromium renders of five rides, with far downbeats or the loudest piles of clacks, it's at least 3 dB over every other moment of its bar by A-weighted energy, and it doesn't clip with the horn over it.
 
 **With the switch off, the page sounds as it would without one.**
 
@@ -72,12 +74,17 @@ A name needn't have one clack for each note: several clacks may stand for one no
 - *Proved:* From any seat on any train, a nearer axle gets a higher volume than a further one, and none gets less than 8% of full volume. Each clack is handed to the speaker with its own axle's volume and vehicle. The seat is always on the train. The rule for changing the cars or the route keeps its distance from the front, unless the train gets too short.
 - *Only tested:* That the yard uses that rule, that Web Audio is given that volume, the side that a clack comes from, and that each kind of vehicle has its own tone. The 1 dB limit, which is measured on each voice's samples and on what Chromium renders. That no voice clips, and nor does a busy train with the horn over it.
 
-**The setup that you set aside is never lost by changing an example, swapping or reloading.**
+**The setup that you set aside is never lost by changing an example, swapping or reloading.** It is lost if you press an example while another setup of yours is showing, since that one takes its place.
 
 - *Proved:* The rules for changing the cars, the route or the seat leave it as it was, and so does the one for going from one example to another. The button's rule brings it back, and neither loses a setup of yours nor makes an example yours. An example sets aside the setup of yours that was showing.
 - *Only tested:* That each control uses its rule, the button's words, and keeping both setups in the address.
 
-It's proved that the rules for laying a route change just the section that they should, stay within the limits, and keep the selection with its section. The controls, the pictures, the horn, asking for sound, links and stamps are only tested. No rule rests on a check at run time. What's proved about the whole page takes it that Stet's vars and views work as documented.
+**Laying a route changes just the section that you meant, stays within the limits, and keeps the selection with its section.**
+
+- *Proved:* The rules for setting, adding, removing and moving a section leave the others as they were. A copy is selected when it's added. When a section is moved, or one that isn't selected is removed, the selected section has the same track and rails as before.
+- *Not proved:* That the selection doesn't jump to another section that's just like it. That the page keeps to the limits: its buttons are disabled there, which is tested, and the limits are checked on every change.
+
+The controls, the pictures, the horn, asking for sound, links and stamps are only tested. What's proved about the whole page takes it that Stet's vars and views work as documented.
 
 The proofs and the page tests stop at the `Speaker` port. Past it, site/test/web_audio.mjs drives the built page in Chromium, on clocks of its own. It checks each clack that's booked, and renders the sound to check its strikes, their loudness, the horn's pitches and clipping. site/test/accents.mjs does the same for the accent's bell. No test hears a real sound card, or times a real frame. By hand, in headless Chromium on its own clocks, the largest tune kept its beat for a lap at notch 8, with no frame over 0.05 seconds. site/test/keyboards.mjs sends the key events of other keyboards.
 
@@ -89,7 +96,7 @@ The proofs and the page tests stop at the `Speaker` port. Past it, site/test/web
 - The tune's bars are drawn to one scale, and clacks that sound together are piled up.
 - While a route of several tracks is playing, a screen reader isn't told each bar's name.
 - An accent is a bell that's struck with the clack, on the same side, and is as loud from every seat. The clack under it keeps its own volume, so nearer axles are still louder. Turning up the clack alone wouldn't do, since a far axle has a tenth of a near one's volume.
-- A clack is accented by the switch and the tune as they are when its axle meets the joint. So if a change moves the downbeat partway through a bar, that one bar may be heard with both accents, or neither.
+- A clack is accented by the switch and the tune as they are when its axle meets the joint.
 - The seat changes the volumes, and never the name or the downbeat. It keeps its distance from the front as cars change, unless the train gets too short for it.
 - A feel may have several stored bars, such as a shuffle of two beats or of four. The book shows one.
 - The brake overrides the throttle while it's held, and the train pulls away again afterward.
