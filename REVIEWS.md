@@ -39,3 +39,45 @@ README.md names the first four, and I saw each.
 - **If copying fails, the page says "The address bar has the same link".** The address also has the setup that's set aside, so sharing it shares that too.
 - **A damaged second setup is dropped silently.** `?ride=prairie-20-boxcar&mine=coast-7-hop` opens with no warning and nothing set aside, though a damaged `ride` is reported.
 - **On a touch screen, a scroll that starts on the throttle or the train also sets that slider.** One swipe took a standing train to notch 8.
+
+## 2027-01-08, a second look, at 0c28dcc
+
+I looked where the review above didn't, and found three more bugs. The first can lose a setup. None is in the sound or the names. The code is the same, so the three above are still open.
+
+### What I tried
+
+All of it was on the built page, in headless Chromium on real clocks. I didn't listen to it, or try another browser, a real phone or a screen reader.
+
+- Pressing the same spot again and again, at several scroll positions and at widths from 360 to 1,920 pixels.
+- 900 random clicks, keys and drags on a moving train, with a key pressed during each drag. Nothing panicked or stuck, all 175 forecasts came true, and 30 reloads lost nothing.
+- Six minutes in a tab that was really hidden, at notches 1 and 4: the beat stayed even. Six minutes with five diners at notch 8: the script's memory stayed at about 4 MB.
+- The picture against the sound, at notches 1 and 8. A wheel met a joint within 0.07 seconds of each clack that I timed.
+- Stamps in two tabs, and with storage full, blocked or damaged. Leaving a ride for another page, and coming back.
+- Two fingers at once, a first touch before sound is allowed, keys held while the focused button goes, edits while a section is lifted, high contrast and large text.
+
+### Bugs, worst first
+
+1. **Pressing *My other train* twice can discard a setup for good, since the button jumps away and an example takes its place.**
+   - *Input:* In a window of 1,366 by 768, open `?ride=prairie4.coast4-20-boxcar&other=coast-7-hopper-diner`. Scroll down 500 pixels, so that the tune and the button both show. Click the button, and click again without moving the mouse, as you would to compare the two.
+   - *Right:* The eight-bar tune is back, and the hopper and diner are aside. The ticket that added the button says "each press swaps the two", and that swapping never loses the setup that's aside.
+   - *Seen:* The first click moves the button up by 50 pixels, so the second presses March. The address is `?ride=prairie-20&mine=coast-7-hopper-diner`, and the eight-bar tune is gone, with no warning or way back. A double click does the same. On a phone that's 390 wide, with the button in mid-screen, it moves 234 pixels, and a tap a second later presses Waltz. It kept still when I had scrolled to the page's very end.
+2. **On a phone, tapping one car's button several times couples a car of another kind.**
+   - *Input:* On a touch screen that's 390 wide, open `?ride=prairie-20-boxcar`, and scroll *Couple Coach* to mid-screen. Tap its middle four times, without moving your finger.
+   - *Right:* `boxcar-coach-coach-coach-coach`. The button should stay under the finger, as *Add a section* and *Add a rail* do.
+   - *Seen:* `boxcar-coach-coach-coach-ore`. The third tap moves all the cars' buttons down by 41 pixels, so the fourth lands on Ore car. It's the same at 360 and 412 wide.
+3. **In a high-contrast theme, the tune doesn't mark the bar that's playing, and its diamonds can hardly be seen.**
+   - *Input:* Turn on forced colors with a dark theme, as Windows' contrast themes do. I used Chromium's emulation. Open `?ride=prairie4.coast4-20-boxcar`, and turn on *Accent the downbeat*.
+   - *Right:* Bar 1 is marked, and each bar has a diamond to see. The tickets ask for both marks, and that the downbeat's "doesn't rest on color alone".
+   - *Seen:* All eight bars have the same frame, in the light theme too. In the dark one the diamonds, and the vehicles' names in the large bar, are nearly black on black, at a contrast of about 1.4 to 1.
+
+### For the owner to decide
+
+I saw each of these. README.md names the last two.
+
+- **On a phone, a first touch that holds the horn is silent, with no message.** Held for three seconds, it lit up and made no sound, and then tooted as the finger lifted. The page asks for a tap only while the train is waiting.
+- **The horn and the brake ignore a bare click,** one with no pointer or key going down, which some assistive tools send.
+- **While one finger holds a chime, another can't press *Roll to a stop*.** It can work the throttle and the other chimes.
+- **Large text makes a phone scroll sideways.** At 390 wide, the page is 406 wide with the browser's text at 20 pixels, and 487 at 24. This may be the first review's third bug again.
+- **Stamps that can't be read all vanish, with no message.** With `{"found":["swing","tresillo","rumba"]}` stored as `stamps`, the book says "0 of 16 found". So renaming a feel would empty the book of anyone who had its stamp. The old text is kept as `stamps.unread`, but the page doesn't offer it.
+- **A hidden tab whose timers are slowed plays at a tenth of its speed.** I had to slow them myself, to one a second. Notch 4 then gave 12 clacks in 30 seconds, where 117 were due.
+- **A reload just after moving the seat puts it back.** The address takes the seat only after 0.4 seconds.
