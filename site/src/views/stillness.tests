@@ -1,14 +1,26 @@
+import random
 import test_tabs { BrowserTab, css, open_blank_tab, wait }
 import ../audio/listener { Listener }
 import ../audio/speaker { Speaker }
+import ../rules/link
+import ../rules/route { Route, Section, max_rails, max_sections }
+import ../rules/setup { Setup }
+import ../rules/stock
+import ../rules/track { Track }
+import ../rules/train { Train, max_cars }
 
 with test_tabs, Speaker = Listener {}
 
-table Device  | width: Int | height: Int | is_touched: Bool {
-  small_phone | 360        | 800         | true
-  phone       | 390        | 800         | true
-  large_phone | 412        | 800         | true
-  desk        | 1366       | 768         | false
+// A tall window may have too little page to scroll, and the tallest has none.
+table Device   | width: Int | height: Int | is_touched: Bool {
+  small_phone  | 360        | 800         | true
+  phone        | 390        | 800         | true
+  large_phone  | 412        | 800         | true
+  desk         | 1366       | 768         | false
+  tablet       | 820        | 1180        | true
+  small_desk   | 1000       | 700         | false
+  tall_desk    | 1920       | 1400        | false
+  tallest_desk | 1400       | 2400        | false
 }
 
 fn open_on(device: Device, address: Str) -> BrowserTab {
@@ -91,4 +103,62 @@ test "two taps on Waltz end on the waltz" {
   for _ in 0..2 { press(tab, :phone, spot) }
 
   expect tab.address() == "/?ride=summit-30-ore&mine=prairie4.coast4-20-boxcar"
+}
+
+fn draw_setup(edit rng: random.Rng) -> Text {
+  cars = List.filled_by(rng.below(max_cars), _ => stock.cars[rng.below(stock.cars.size)])
+  sections = List.filled_by(1 + rng.below(max_sections), _ => Section {
+    track: Track.all[rng.below(Track.all.size)],
+    rails: 1 + rng.below(max_rails),
+  })
+
+  link.write(Setup(Train { cars }, Route { sections }, 20))
+}
+
+// Each kind of button that changes the setup, and is still there afterward.
+fn draw_buttons(edit rng: random.Rng) -> List<Text> {
+  [
+    css(".book header button"),
+    css(".sidings button:nth-child({1 + rng.below(8)})"),
+    css(".tracks button:nth-child({1 + rng.below(5)})"),
+    "Add a section",
+    css(".rails button:nth-of-type({1 + rng.below(2)})"),
+    css(".ticket:nth-child({1 + rng.below(16)})"),
+    css(".book header button"),
+  ]
+}
+
+test "a button that's pressed stays put and uncovered, for any setups, window and scrolling" {
+  set_time_limit(5m)
+  device = each(Device.all)
+  tab = open_on(device, "/")
+  var rng = random.new(u64(Int(device)))
+  for height in [45, device.height / 2, device.height - 45] {
+    tab.visit("/?ride={draw_setup(edit rng)}&other={draw_setup(edit rng)}")
+    for button in draw_buttons(edit rng) {
+      if tab.is_disabled(button) { continue }
+      scroll(tab, button, F64(height))
+      before = tab.bounding_box(button)
+      press(tab, device, middle_of(tab, button))
+      after = tab.bounding_box(button)
+      expect (after.x, after.width, after.height) == (before.x, before.width, before.height)
+      expect after.y.is_near(before.y, 1.0)
+
+      // This fails if anything else is there.
+      if tab.is_enabled(button) { tab.point_at(button, after.width / 2.0, after.height / 2.0) }
+      wait(3s)
+    }
+  }
+}
+
+test "the notice of a new stamp doesn't take a press that's meant for the button under it" {
+  set_time_limit(120s)
+  device = each(Device.phone, Device.desk)
+  tab = open_on(device, "/?ride=prairie-20-boxcar")
+  scroll(tab, "Couple Caboose", 45.0)
+  spot = middle_of(tab, "Couple Caboose")
+  press(tab, device, spot)
+  expect tab.bounding_box(css(".toast")).overlaps(tab.bounding_box("Couple Caboose"))
+  press(tab, device, spot)
+  expect tab.address() == "/?ride=prairie-20-boxcar-caboose-caboose"
 }
