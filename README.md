@@ -22,6 +22,8 @@ While the browser has the sound stopped, or hasn't yet started it, the train wai
 
 While you listen to an example, your own setup (cars, route and seat) is set aside, and *Back to my train* brings it back. An example is one section of four rails. Change its cars or its route and it's yours too. The button then reads *My other train*, and swaps the two. Just one setup is kept aside: pressing an example while a setup of yours is showing puts that one aside instead.
 
+A button stays where you pressed it, so a second press on that spot presses it again. If the press changed the height of something above it, the page scrolls by as much. In a window too tall for that, a gap opens above the button's panel or at the page's foot, until the next press. The notice of a new stamp or a copied link lets presses through, and goes by itself.
+
 The page's address holds both setups, so they outlast a reload. *Copy link* shares the train that's showing. A route is written as in `?ride=prairie4.coast2-20-boxcar`, and a lone section of four rails as just its track. One that's malformed or outside the limits is a damaged link. Stamps stay in your browser.
 
 It's written in Stet, whose pages are experimental. It has been tried only in Chromium.
@@ -77,7 +79,7 @@ A name needn't have one clack for each note: several clacks may stand for one no
 **The setup that you set aside is never lost by changing an example, swapping or reloading.** It is lost if you press an example while another setup of yours is showing, since that one takes its place.
 
 - *Proved:* The rules for changing the cars, the route or the seat leave it as it was, and so does the one for going from one example to another. The button's rule brings it back, and neither loses a setup of yours nor makes an example yours. An example sets aside the setup of yours that was showing.
-- *Only tested:* That each control uses its rule, the button's words, and keeping both setups in the address.
+- *Only tested:* That each control uses its rule, the button's words, and keeping both setups in the address. That a pressed button stays put, which is tried with random setups at the top, middle and bottom of eight windows.
 
 **Laying a route changes just the section that you meant, stays within the limits, and keeps the selection with its section.**
 

@@ -29,6 +29,9 @@
 .paint-coach { --paint: #2fa98a; }
 .paint-diner { --paint: #5f8be8; }
 
+/* A scroll bar that came and went would move the buttons sideways. */
+html { scrollbar-gutter: stable; }
+
 h1, h2, h3, p { margin: 0; }
 
 main {
@@ -46,6 +49,11 @@ main {
 
 /* At the bottom of the window, a toast would cover the tracks. */
 .toasts { --toasts-inset: 1.2rem 1.2rem auto auto; }
+
+/* Good news may come up over the button that brought it, and mustn't take that one's next press. */
+.toasts, .toast[data-kind="success"] { pointer-events: none; }
+.toast { pointer-events: auto; }
+.toast[data-kind="success"] button { display: none; }
 
 @media (max-width: 60rem) {
   .desk { grid-template-columns: minmax(0, 1fr); }

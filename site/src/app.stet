@@ -9,6 +9,7 @@ import ./views/cab { Cab }
 import ./views/scene { Scene }
 import ./views/score { Score }
 import ./views/sheet { Sheet }
+import ./views/stillness  // Its task starts with the page.
 import ./views/yard { Yard }
 
 with Speaker = WebSpeaker {}

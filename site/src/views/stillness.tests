@@ -28,7 +28,7 @@ fn open_on(device: Device, address: Str) -> BrowserTab {
   if device.is_touched { tab.add_touch_screen() }
   tab.resize(device.width, device.height)
   tab.visit(address)
-  tab.set_frame_rate(4)
+  tab.set_frame_rate(1)
   tab
 }
 
@@ -146,7 +146,7 @@ test "a button that's pressed stays put and uncovered, for any setups, window an
 
       // This fails if anything else is there.
       if tab.is_enabled(button) { tab.point_at(button, after.width / 2.0, after.height / 2.0) }
-      wait(3s)
+      if tab.count(css(".toast")) > 0 { wait(3s) }
     }
   }
 }

@@ -1,4 +1,4 @@
-.yard { display: grid; gap: 0.8rem; align-content: space-between; }
+.yard { display: grid; gap: 0.8rem; align-content: start; }
 
 header {
   display: flex;
