@@ -50,6 +50,48 @@ await withSite(process.env.SITE, preload, async (visit) => {
     assert.equal(on.filter(isBell).length, 64 + 1)
   })
 
+  // What Chromium renders at each moment that has a clack, in a ride at notch 1. `bell` is the
+  // strength of the bell's pitch once the strike itself has died away.
+  const listen = (link, { flips, ms }) => visit(`/?ride=${link}`, async (flips, ms) => {
+    for (let done = 0; done < flips; done++) await studio.tap("[role=switch]")
+    await studio.keyDown("Digit1")
+    await studio.wait(ms, 100)
+    const moments = [...new Set(studio.sounds().map(({ time }) => time))]
+    const tape = await studio.record()
+    return moments.map((time) => ({
+      decibels: tape.loudness(time, time + 0.2),
+      bell: 20 * Math.log10(tape.strength(1975.5, time + 0.05, time + 0.15)),
+    }))
+  }, flips, ms)
+
+  await test("a far downbeat is the quietest clack of its bar, and as loud as with the switch off", async () => {
+    // The clacks come after 8, 24, 32, 48, 56, 72, 80 and 96 feet.
+    const [off, on] = [
+      (await listen("prairie-72-boxcar", { flips: 0, ms: 8600 })).map(({ decibels }) => decibels),
+      (await listen("prairie-72-boxcar", { flips: 1, ms: 8600 })).map(({ decibels }) => decibels),
+    ]
+
+    assert.equal(on.length, 8)
+    for (const first of [0, 4]) {
+      const bar = on.slice(first, first + 4)
+      assert.ok(Math.abs(on[first] - off[first]) <= 1, `it's ${on[first]} dB, and not ${off[first]}`)
+      assert.deepEqual([Math.min(...bar), Math.max(...bar)], [bar[0], bar[1]])
+    }
+  })
+
+  await test("an accent is louder than another clack just if it's nearer, and keeps its tone", async () => {
+    // The clacks come after 8, 32 and 48 feet.
+    const [, nearClack, farAccent] = await listen("coast-31-boxcar", { flips: 1, ms: 4500 })
+    const [, farClack, nearAccent] = await listen("coast-48-boxcar", { flips: 1, ms: 4500 })
+    assert.ok(farAccent.decibels < nearClack.decibels, `${farAccent.decibels} dB drowns ${nearClack.decibels}`)
+    assert.ok(nearAccent.decibels > farClack.decibels, `${farClack.decibels} dB drowns ${nearAccent.decibels}`)
+
+    // The left channel has a little less of the accent that's off to the right.
+    const tone = ({ bell, decibels }) => bell - decibels
+    assert.ok(Math.abs(tone(farAccent) - tone(nearAccent)) < 2, `${tone(farAccent)} and ${tone(nearAccent)}`)
+    for (const clack of [nearClack, farClack]) assert.ok(tone(farAccent) - tone(clack) > 20)
+  })
+
   // In the first two the downbeat is far from the seat. In the others, five axles near the seat land
   // together, which is as loud as clacks get. Each ride is a bar long, and has its downbeat at the
   // moment with this index.
