@@ -11,6 +11,16 @@ const largest = "summit8.quarry8.coast8.forest8.summit8.quarry8.prairie8.quarry8
 // From a seat that isn't over an axle, only the bell is played at full volume.
 const isBell = ({ gain }) => gain > 0.4399
 
+// Links to rides that are the same on every run. Their seats go from the nose to the tail.
+function drawLinks(count) {
+  let state = 1
+  const oneOf = (...choices) => choices[(state = (state * 48_271) % 2_147_483_647) % choices.length]
+  const section = () => oneOf("quarry", "forest", "prairie", "coast", "summit") + oneOf(1, 2, 3)
+  const car = () => oneOf("tanker", "boxcar", "ore", "caboose", "logs", "hopper", "coach", "diner")
+  return Array.from({ length: count }, (_, i) =>
+    [`${section()}.${section()}`, i * 35, ...Array.from({ length: 5 }, car)].join("-"))
+}
+
 const preload = await readFile(new URL("support/studio.js", import.meta.url), "utf8")
 
 await withSite(process.env.SITE, preload, async (visit) => {
@@ -91,6 +101,33 @@ await withSite(process.env.SITE, preload, async (visit) => {
     assert.ok(Math.abs(tone(farAccent) - tone(nearAccent)) < 2, `${tone(farAccent)} and ${tone(nearAccent)}`)
     for (const clack of [nearClack, farClack]) assert.ok(tone(farAccent) - tone(clack) > 20)
   })
+
+  for (const link of drawLinks(8)) {
+    await test(`nearer axles are louder, and an accent changes only a clack's tone, in ${link}`, async () => {
+      const hear = (flips) => visit(`/?ride=${link}`, async (flips) => {
+        if (flips) await studio.tap("[role=switch]")
+        await studio.keyDown("Digit8")
+        await studio.wait(3500, 100)
+        return studio.clacks()
+      }, flips)
+
+      const [off, on] = [await hear(0), await hear(1)]
+      assert.equal(on.length, off.length)
+      assert.ok(on.some(({ tone }) => off.every((clack) => clack.tone !== tone)), "there's no accent")
+      for (const [i, { decibels }] of on.entries()) {
+        assert.ok(Math.abs(decibels - off[i].decibels) <= 1, `clack ${i} is ${decibels} dB, and not ${off[i].decibels}`)
+      }
+
+      // The further an axle is from the seat, the further it is to one side.
+      for (const clacks of [off, on]) {
+        for (const near of clacks) {
+          for (const far of clacks.filter(({ pan }) => Math.abs(pan) > Math.abs(near.pan))) {
+            assert.ok(near.decibels > far.decibels, `${far.decibels} dB is further off than ${near.decibels}`)
+          }
+        }
+      }
+    })
+  }
 
   // In the first two the downbeat is far from the seat. In the others, five axles near the seat land
   // together, which is as loud as clacks get. Each ride is a bar long, and has its downbeat at the
