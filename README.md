@@ -6,7 +6,7 @@ A web page where a train is the drum kit. Each axle clacks as it crosses a rail 
 - **Make up a train** of the engine and up to five cars, and drag them into order. Each car and track shows the feel that it would bring.
 - **Lay a route** of one to eight sections, each of one to eight rails of one of five tracks. The last leads back to the first, making a lap. *From the top* puts the train back where a ride starts, at the same speed.
 - **Move your seat** by clicking or dragging along the train. That changes which axles are loudest.
-- **Hear where "one" is** with *Accent the downbeat*, the switch by the large bar. A bell rings with each bar's downbeat, and the tune's panel puts a diamond round its dot.
+- **Hear where "one" is** with *Accent the downbeat*, the switch by the large bar. Each bar's downbeat rings as a bell, and the tune's panel puts a diamond round its dot.
 - **Sound the horn** with H, or play its five chimes with A, S, D, F and G. Every control is on the screen too.
 - **Fill the pattern book.** It has sixteen feels. Press one to hear it, or make it yourself to earn its stamp.
 
@@ -61,20 +61,20 @@ A name needn't have one clack for each note: several clacks may stand for one no
 - *Proved:* For every bar of any tune, and every forecast, the miss is measured that way from all its clacks, no stored pattern at any clack's downbeat is closer than the named one, and a name is given unless all are too far off. Ties are broken that way. Two trains that clack out the same loop have the same forecast, whichever axle starts it, and on any rails. In a forecast, an axle's place in the bar is just where it meets a joint.
 - *Only tested:* Reading the stored patterns from their text, in the book's order, which is compared with a slow model. That a forecast is the name of every bar on a route of that track alone. Showing the name and the forecasts.
 
-**With *Accent the downbeat* on, each bar has exactly one accented clack, and it's the one that the tune marks, on every lap and at any speed.** That's the clack that the large bar is drawn from: the downbeat of a named bar, or the engine's front axle in a bar with no name. Another axle that lands at the same moment isn't accented, and nor are the same axle's other clacks in a fill. Clacks that come before the engine's first in a ride count as the end of the last bar. The accents follow any change of cars or route at once, so a bar that's changed as it plays may be heard with two accents, or none. They stand out from any seat.
+**With *Accent the downbeat* on, each bar has exactly one accented clack, and it's the one that the tune marks, on every lap and at any speed.** That's the clack that the large bar is drawn from: the downbeat of a named bar, or the engine's front axle in a bar with no name. Another axle that lands at the same moment isn't accented, and nor are the same axle's other clacks in a fill. Clacks that come before the engine's first in a ride count as the end of the last bar. The accents follow any change of cars or route at once, so a bar that's changed as it plays may be heard with two accents, or none. An accent is known by its tone, and is no louder for it.
 
 - *Proved:* For any train and route, each bar of the tune has one of its notes as its downbeat, chosen that way. In any lap, that clack sounds once in the stretch of the ride that reaches it, whatever the speed, and no other clack of the bar is taken for a downbeat. While the switch is on, the speaker is told to accent just the clacks that are.
-- *Only tested:* That the page plays by the switch's setting. Drawing the mark on that note, and ringing the bell for it. That the accent stands out: in what Chromium renders of five rides, with far downbeats or the loudest piles of clacks, it's at least 3 dB over every other moment of its bar by A-weighted energy, and it doesn't clip with the horn over it.
+- *Only tested:* That the page plays by the switch's setting. Drawing the mark on that note, and ringing the bell for it. That it's within 1 dB of the same clack unaccented, by A-weighted energy. That its tone stands out: the bell is unlike every vehicle's voice, and in what Chromium renders of five rides, with far downbeats or the loudest piles of clacks, its pitch rings at least 20 dB stronger at the accent than anywhere else in the bar. That it doesn't clip with the horn over it.
 
 **With the switch off, the page sounds as it would without one.**
 
 - *Proved:* With it off, the speaker is told to accent no clack. On or off, it's handed the same clacks, each with its own time, vehicle, volume and side.
-- *Only tested:* That Web Audio is given nothing more for a clack that isn't accented, and that the switch makes no sound and is no part of the setup.
+- *Only tested:* That a clack that isn't accented has its vehicle's voice and nothing more, and that the switch makes no sound and is no part of the setup.
 
-**Nearer axles are louder.** At equal distances, all nine kinds of vehicle are within 1 dB of one another by A-weighted energy. So between two kinds, the nearer axle is sure to sound the louder only if its volume is higher by more than that. An accent's bell is no axle's sound, and is as loud from every seat.
+**Nearer axles are louder, with the switch on or off.** That goes by A-weighted energy, for any two kinds of vehicle, and for an accent too. Axles that land together add up, so a pile of far ones may outweigh a near one.
 
 - *Proved:* From any seat on any train, a nearer axle gets a higher volume than a further one, and none gets less than 8% of full volume. Each clack is handed to the speaker with its own axle's volume and vehicle. The seat is always on the train. The rule for changing the cars or the route keeps its distance from the front, unless the train gets too short.
-- *Only tested:* That the yard uses that rule, that Web Audio is given that volume, the side that a clack comes from, and that each kind of vehicle has its own tone. The 1 dB limit, which is measured on each voice's samples and on what Chromium renders. That no voice clips, and nor does a busy train with the horn over it.
+- *Only tested:* That the yard uses that rule, that Web Audio is given that volume, the side that a clack comes from, and that each kind of vehicle has its own tone. That the nine vehicles' voices and the bell are within 0.08 dB of one another, and that on random trains a nearer axle's volume is higher by more than that. That nearer is louder in all that Web Audio is given on eight random rides, with the switch on and off. That no voice clips, and nor does a busy train with the horn over it.
 
 **The setup that you set aside is never lost by changing an example, swapping or reloading.** It is lost if you press an example while another setup of yours is showing, since that one takes its place.
 
@@ -97,7 +97,7 @@ The proofs and the page tests stop at the `Speaker` port. Past it, site/test/web
 - The landscape is that of the bar that's playing.
 - The tune's bars are drawn to one scale, and clacks that sound together are piled up.
 - While a route of several tracks is playing, a screen reader isn't told each bar's name.
-- An accent is a bell that's struck with the clack, on the same side, and is as loud from every seat. The clack under it keeps its own volume, so nearer axles are still louder. Turning up the clack alone wouldn't do, since a far axle has a tenth of a near one's volume.
+- An accented clack has the bell's voice in place of its vehicle's, with its own volume and side. So the accent has one tone, whichever vehicle plays it.
 - A clack is accented by the switch and the tune as they are when its axle meets the joint.
 - The seat changes the volumes, and never the name or the downbeat. It keeps its distance from the front as cars change, unless the train gets too short for it.
 - A feel may have several stored bars, such as a shuffle of two beats or of four. The book shows one.

@@ -8,9 +8,6 @@ import { withSite } from "./support/chromium.mjs"
 
 const largest = "summit8.quarry8.coast8.forest8.summit8.quarry8.prairie8.quarry8-150-diner-diner-diner-diner-diner"
 
-// From a seat that isn't over an axle, only the bell is played at full volume.
-const isBell = ({ gain }) => gain > 0.4399
-
 // Links to rides that are the same on every run. Their seats go from the nose to the tail.
 function drawLinks(count) {
   let state = 1
@@ -28,12 +25,13 @@ await withSite(process.env.SITE, preload, async (visit) => {
     for (let done = 0; done < flips; done++) await studio.tap("[role=switch]")
     await studio.keyDown(`Digit${notch}`)
     await studio.wait(ms, 100)
-    return studio.sounds()
+    return studio.clacks()
   }, flips, notch, ms)
 
-  const placings = (sounds) => sounds.map(({ time, gain, pan }) => ({ time, gain, pan }))
+  const placings = (clacks) => clacks.map(({ time, gain, pan }) => ({ time, gain, pan }))
+  const tones = (clacks) => clacks.map(({ tone }) => tone)
 
-  await test("a bell is struck with each downbeat, on its side, and the clacks are unchanged", async () => {
+  await test("each downbeat has the bell's voice, and nothing else is changed", async () => {
     const [off, on, offAgain] = [
       await ride("coast-44-boxcar", { flips: 0, notch: 8, ms: 3300 }),
       await ride("coast-44-boxcar", { flips: 1, notch: 8, ms: 3300 }),
@@ -42,9 +40,9 @@ await withSite(process.env.SITE, preload, async (visit) => {
 
     // The boxcar's front axle has the fourth clack of every four.
     assert.equal(off.length, 12)
-    assert.deepEqual(on, off.flatMap((clack, i) =>
-      i % 4 === 3 ? [clack, { ...clack, voice: 2, gain: on[4].gain }] : [clack]))
-    assert.ok(isBell(on[4]))
+    assert.deepEqual(placings(on), placings(off))
+    assert.deepEqual(tones(on), tones(off).map((tone, i) => (i % 4 === 3 ? on[3].tone : tone)))
+    assert.ok(!tones(off).includes(on[3].tone))
     assert.deepEqual(offAgain, off)
   })
 
@@ -56,8 +54,8 @@ await withSite(process.env.SITE, preload, async (visit) => {
     // The nose has gone 3,113 feet, which is just past the second lap's first clack.
     const off = await ride(largest, { flips: 0, notch: 8, ms: 34_500 })
     const on = await ride(largest, { flips: 1, notch: 8, ms: 34_500 })
-    assert.deepEqual(placings(on.filter((sound) => !isBell(sound))), placings(off))
-    assert.equal(on.filter(isBell).length, 64 + 1)
+    assert.deepEqual(placings(on), placings(off))
+    assert.equal(on.filter(({ tone }, i) => tone !== off[i].tone).length, 64 + 1)
   })
 
   // What Chromium renders at each moment that has a clack, in a ride at notch 1. `bell` is the
@@ -104,16 +102,10 @@ await withSite(process.env.SITE, preload, async (visit) => {
 
   for (const link of drawLinks(8)) {
     await test(`nearer axles are louder, and an accent changes only a clack's tone, in ${link}`, async () => {
-      const hear = (flips) => visit(`/?ride=${link}`, async (flips) => {
-        if (flips) await studio.tap("[role=switch]")
-        await studio.keyDown("Digit8")
-        await studio.wait(3500, 100)
-        return studio.clacks()
-      }, flips)
-
-      const [off, on] = [await hear(0), await hear(1)]
+      const off = await ride(link, { flips: 0, notch: 8, ms: 3500 })
+      const on = await ride(link, { flips: 1, notch: 8, ms: 3500 })
       assert.equal(on.length, off.length)
-      assert.ok(on.some(({ tone }) => off.every((clack) => clack.tone !== tone)), "there's no accent")
+      assert.ok(on.some(({ tone }) => !tones(off).includes(tone)), "there's no accent")
       for (const [i, { decibels }] of on.entries()) {
         assert.ok(Math.abs(decibels - off[i].decibels) <= 1, `clack ${i} is ${decibels} dB, and not ${off[i].decibels}`)
       }
@@ -139,19 +131,11 @@ await withSite(process.env.SITE, preload, async (visit) => {
     ["quarry-132-tanker-tanker-tanker-tanker-tanker", 3000, 1],
     ["forest-156-diner-ore-diner-ore-diner", 3300, 7],
   ]) {
-    await test(`the accent is 3 dB over every other moment of its bar, in ${link}`, async () => {
-      const decibels = await visit(`/?ride=${link}`, async (ms) => {
-        await studio.tap("[role=switch]")
-        await studio.keyDown("Digit1")
-        await studio.wait(ms, 100)
-        const moments = [...new Set(studio.sounds().map(({ time }) => time))]
-        const tape = await studio.record()
-        return moments.map((time) => tape.loudness(time, time + 0.2))
-      }, ms)
-
-      const [accent] = decibels.splice(downbeat, 1)
-      assert.ok(decibels.length >= 2)
-      assert.ok(accent - Math.max(...decibels) >= 3, `it's ${accent} dB, among ${decibels}`)
+    await test(`the bell's pitch is 20 dB stronger at the accent than in the rest of its bar, in ${link}`, async () => {
+      const bells = (await listen(link, { flips: 1, ms })).map(({ bell }) => bell)
+      const [accent] = bells.splice(downbeat, 1)
+      assert.ok(bells.length >= 2)
+      assert.ok(accent - Math.max(...bells) >= 20, `it's ${accent} dB, among ${bells}`)
     })
   }
 

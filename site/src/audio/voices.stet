@@ -66,10 +66,9 @@ fn edge_fade(index: Int) -> F64 {
   min(1.0, min(F64(index) / 12.0, F64(clack_samples - 1 - index) / 2000.0))
 }
 
-// The bell that's struck with an accented clack. It's higher than any wheel and rings for longer,
-// and its note is a B, which is in the horn's chord. It has to be louder than several near axles
-// that land together, which can be 9 dB over one.
-const bell_voice = Voice { thump: 0.0, ring: 1975.5, ring_time: 0.08, grit: 0.0, peak: 1.0 }
+// An accented clack has this voice in place of its vehicle's. It's no louder, but it's higher than
+// any wheel and rings for longer. Its note is a B, which is in the horn's chord.
+const bell_voice = Voice { thump: 0.0, ring: 1975.5, ring_time: 0.08, grit: 0.0, peak: 0.2277 }
 
 pub fn bell() -> List<F32> {
   samples = List.filled_by(

@@ -1,3 +1,6 @@
+import ../rules/seat
+import ../rules/train { Train }
+
 fn energy(samples: [F32]) -> F64 { samples.sum(sample => F64(sample) * F64(sample)) }
 fn peak(samples: [F32]) -> F64 { samples.map(sample => F64(sample).abs()).max() else 0.0 }
 
@@ -62,15 +65,31 @@ fn a_weighted_energy(samples: [F32]) -> F64 {
   total
 }
 
-test "every kind of vehicle is within 1 dB of every other, to the ear" {
+// The next two tests make a nearer axle the louder, whichever voices the two have.
+const least_step_db = 0.08
+
+test "the vehicles and the bell are all as loud as each other, to the ear" {
   set_time_limit(120s)
-  levels = Vehicle.all.map(vehicle => decibels(a_weighted_energy(clack(vehicle))))
+  voices = Vehicle.all.map(vehicle => clack(vehicle)) + [bell()]
+  levels = voices.map(samples => decibels(a_weighted_energy(samples)))
   for level in levels {
-    for other in levels { expect level - other <= 1.0 }
+    for other in levels { expect level - other < least_step_db }
   }
 }
 
-test "the bell is one strike that never clips, and is unlike any clack and far louder" {
+test "a nearer axle's volume is higher by more than any two voices differ" (train: Train) {
+  offsets = train.offsets()
+  for place in 0..=train.length() {
+    ranked = offsets.sorted_by(offset => (offset - place).abs())
+    for i in 1..ranked.size {
+      if (ranked[i] - place).abs() == (ranked[i - 1] - place).abs() { continue }
+      step = seat.volume(place, ranked[i - 1]) / seat.volume(place, ranked[i])
+      expect decibels(step * step) > least_step_db
+    }
+  }
+}
+
+test "the bell is one strike that never clips, and is unlike any clack" {
   set_time_limit(120s)
   samples = bell()
   expect peak(samples) <= 1.0 and samples.first() == 0.0 and samples.last() == 0.0
@@ -78,7 +97,6 @@ test "the bell is one strike that never clips, and is unlike any clack and far l
   stretches = samples.chunks(sample_rate / 40).map(stretch => energy(stretch))
   for i in 1..stretches.size { expect stretches[i] < stretches[i - 1] }
   for vehicle in Vehicle.all { expect likeness(samples, clack(vehicle)) < 0.1 }
-  expect decibels(a_weighted_energy(samples) / a_weighted_energy(clack(:engine))) > 12.0
 }
 
 test "the brake's hiss never clips, and has died away by its end" {

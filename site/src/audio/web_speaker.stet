@@ -57,10 +57,8 @@ fn book(hits: [Hit], now: Int) {
   @clock_offset = offset
   for hit in hits {
     when = max(0.0, offset + timing.seconds(hit.time))
-    rig.play(rig.clacks[Int(hit.vehicle)], clack_level * hit.volume, hit.pan, when)
-
-    // The bell doesn't fade with distance, or a far axle's accent would be lost among near clacks.
-    if hit.is_accented { rig.play(rig.bell, clack_level, hit.pan, when) }
+    voice = if hit.is_accented { rig.bell } else { rig.clacks[Int(hit.vehicle)] }
+    rig.play(voice, clack_level * hit.volume, hit.pan, when)
   }
 }
 

@@ -77,8 +77,8 @@ globalThis.studio = (() => {
       const turn = 2 * Math.cos((2 * Math.PI * hertz) / sampleRate)
       let last = 0
       let older = 0
-      for (const sample of samples) {
-        const next = sample + turn * last - older
+      for (let i = 0; i < samples.length; i++) {
+        const next = samples[i] + turn * last - older
         older = last
         last = next
       }
@@ -163,19 +163,19 @@ globalThis.studio = (() => {
     loudnesses: () => starts.flatMap(({ source }) => routes(source).map(({ gain }) =>
       10 * Math.log10(gain ** 2 * aWeightedEnergy(source.buffer.getChannelData(0))))),
 
-    // Each clack's side, and its A-weighted energy in decibels with all that's added to it. Sounds
-    // that start together on one side are one clack, since no two axles have the same side.
+    // Each clack, with its tone and its A-weighted energy in decibels, counting all that's added to it.
+    // Sounds that start together on one side are one clack, since each axle has its own side.
     clacks() {
       const sounds = starts.flatMap(({ source, time }) =>
         routes(source).map((route) => ({ samples: source.buffer.getChannelData(0), time, ...route })))
       const energies = new Map()
       return [...Map.groupBy(sounds, ({ time, pan }) => `${time} ${pan}`).values()].map((parts) => {
-        const [{ gain, pan }] = parts
+        const [{ time, gain, pan }] = parts
         const mix = new Float32Array(Math.max(...parts.map(({ samples }) => samples.length)))
         for (const part of parts) part.samples.forEach((it, i) => { mix[i] += it * (part.gain / gain) })
         const tone = mix.slice(0, 50).join()
         if (!energies.has(tone)) energies.set(tone, aWeightedEnergy(mix))
-        return { pan, tone, decibels: 10 * Math.log10(gain ** 2 * energies.get(tone)) }
+        return { time, gain, pan, tone, decibels: 10 * Math.log10(gain ** 2 * energies.get(tone)) }
       })
     },
 
