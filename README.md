@@ -16,6 +16,8 @@ A ride starts with the nose at the route's start, and the rest of the train back
 
 *Accent the downbeat* takes effect at once, even at speed, and makes no sound of its own. It's off when the page opens, and isn't part of the setup or the address. Examples and swaps leave it as it is. It earns no stamp, and doesn't make an example yours.
 
+On a touch screen, a tap or a sideways drag sets the throttle or the seat. A swipe up or down that starts on either just scrolls the page, and a finger that lands there while the page is moving sets nothing.
+
 A key that types a letter from A to Z, in either case, works the control that has that letter printed on it, or none. Any other key, such as a digit or a Cyrillic letter, goes by its place on a QWERTY keyboard. Letting go of a key always releases what it held.
 
 While the browser has the sound stopped, or hasn't yet started it, the train waits, and the controls still take their settings. After half a second the page says "Tap or press a key for sound". A tap anywhere or any key asks for the sound, and the train goes on from where it was.
@@ -86,7 +88,7 @@ A name needn't have one clack for each note: several clacks may stand for one no
 - *Proved:* The rules for setting, adding, removing and moving a section leave the others as they were. A copy is selected when it's added. When a section is moved, or one that isn't selected is removed, the selected section has the same track and rails as before.
 - *Not proved:* That the selection doesn't jump to another section that's just like it. That the page keeps to the limits: its buttons are disabled there, which is tested, and the limits are checked on every change.
 
-The controls, the pictures, the horn, asking for sound, links and stamps are only tested. What's proved about the whole page takes it that Stet's vars and views work as documented.
+The controls, the pictures, the horn, asking for sound, links and stamps are only tested. So is the rule that scrolling never changes the throttle or the seat, and a finger that stops a flick was tried only by hand. What's proved about the whole page takes it that Stet's vars and views work as documented.
 
 The proofs and the page tests stop at the `Speaker` port. Past it, site/test/web_audio.mjs drives the built page in Chromium, on clocks of its own. It checks each clack that's booked, and renders the sound to check its strikes, their loudness, the horn's pitches and clipping. site/test/accents.mjs does the same for the accent's bell. No test hears a real sound card, or times a real frame. By hand, in headless Chromium on its own clocks, the largest tune kept its beat for a lap at notch 8, with no frame over 0.05 seconds. site/test/keyboards.mjs sends the key events of other keyboards.
 

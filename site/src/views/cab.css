@@ -38,7 +38,7 @@ p { color: var(--faint); font-size: 0.8rem; }
 .plea { position: absolute; inset: -0.15rem 0 auto; }
 .throttle:has(.plea) header { opacity: 0; }
 
-.throttle input {
+.throttle .lever {
   width: 100%;
   height: 1.7rem;
   min-height: 0;
@@ -48,19 +48,19 @@ p { color: var(--faint); font-size: 0.8rem; }
   cursor: grab;
 }
 
-.throttle input::-webkit-slider-runnable-track {
+.throttle .lever::-webkit-slider-runnable-track {
   height: 0.6rem;
   border-radius: 1rem;
   background: linear-gradient(90deg, var(--tile-lit), #eaa52f, #e2483a);
 }
 
-.throttle input::-moz-range-track {
+.throttle .lever::-moz-range-track {
   height: 0.6rem;
   border-radius: 1rem;
   background: linear-gradient(90deg, var(--tile-lit), #eaa52f, #e2483a);
 }
 
-.throttle input::-webkit-slider-thumb {
+.throttle .lever::-webkit-slider-thumb {
   width: 1.4rem;
   height: 1.7rem;
   margin-top: -0.55rem;
@@ -70,7 +70,7 @@ p { color: var(--faint); font-size: 0.8rem; }
   background: var(--brass);
 }
 
-.throttle input::-moz-range-thumb {
+.throttle .lever::-moz-range-thumb {
   width: 1.2rem;
   height: 1.5rem;
   border: 2px solid var(--night);

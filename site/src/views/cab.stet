@@ -5,6 +5,7 @@ import ../state/audibility
 import ../state/driver
 import ../state/hands { Lever }
 import ../state/position
+import ./slider { Slider }
 
 pub view Cab() {
   <section class="cab panel" aria-label="Cab">
@@ -29,14 +30,13 @@ pub view Cab() {
 view Throttle() {
   <div class="throttle">
     <header><h2>"Throttle"</h2><p>"Keys 0 to {top_notch}"</p></header>
-    <input
+    <Slider
       id="throttle"
-      type="range"
+      class="lever"
       aria-label="Throttle"
-      min="0"
       max={top_notch}
-      value={driver.notch}
-      on.input={driver.set_throttle(value)}
+      setting={driver.notch}
+      on.set={driver.set_throttle(value)}
     />
     <div class="notches" aria-hidden="true">
       for notch in 0..=top_notch {

@@ -38,7 +38,7 @@ h1 { font: 700 1.8rem / 1.2 var(--font-heading); }
 .toot { fill: none; stroke: var(--paper); stroke-linecap: round; stroke-width: 0.5; }
 .spark { fill: #fff6cf99; stroke: var(--brass); stroke-width: 0.5; }
 
-.train input {
+.train .seats {
   position: absolute;
   top: -2.2rem;
   left: -8px;
@@ -75,7 +75,7 @@ h1 { font: 700 1.8rem / 1.2 var(--font-heading); }
   content: "";
 }
 
-input:focus-visible + .seat { outline: 3px solid var(--brass); outline-offset: 2px; }
+.seats:focus-visible + .seat { outline: 3px solid var(--brass); outline-offset: 2px; }
 
 @media (max-width: 36rem) {
   .scene { height: 14rem; }

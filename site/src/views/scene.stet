@@ -6,6 +6,7 @@ import ../state/driver
 import ../state/hands
 import ../state/position
 import ./landscape { Landscape }
+import ./slider { Slider }
 import ./vehicles
 
 // The track is drawn this many feet past each end of the train, which fills the widest window.
@@ -80,14 +81,13 @@ view Sparks() {
 view Seat(length: Int) {
   live seat = depot.chosen.seat
 
-  <input
-    type="range"
+  <Slider
+    class="seats"
     aria-label="Seat"
     aria-valuetext="{depot.chosen.seated_unit().vehicle.label}, {@seat} ft from the front"
-    min="0"
     max={length}
-    value={@seat}
-    on.input={depot.sit_at(value)}
+    setting={@seat}
+    on.set={depot.sit_at(value)}
   />
   <div class="seat" style.left="{(F64(@seat * 100) / F64(length)).round_to(2)}%" aria-hidden="true">
     <Icon name={icons.chevron_left}/>"Your seat"<Icon name={icons.chevron_right}/>

@@ -69,6 +69,19 @@ test "no swipe that scrolls sets a slider, even for a moment, wherever it starts
   }
 }
 
+test "a second finger that lands on a slider during a scroll doesn't set it" {
+  set_time_limit(120s)
+  slider = each(sliders)
+  tab = open_on_phone()
+  tab.finger_down(css("#feel"), 20.0, 20.0)
+  tab.finger_move(css("#feel"), 20.0, -20.0)
+  tab.finger_down(slider, 0.9 * tab.bounding_box(slider).width, 20.0, finger: 2)
+  tab.finger_up(finger: 2)
+  tab.finger_up()
+  expect_untouched(tab)
+  expect scrolled(tab) > 0.0
+}
+
 test "after a swipe, a sideways drag, the mouse and the keys each set a slider at once" {
   set_time_limit(120s)
   (slider, middle, next) = each(("Throttle", "4", "1"), ("Seat", "40", "21"))

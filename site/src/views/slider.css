@@ -1,0 +1,1 @@
+input { touch-action: pan-y pinch-zoom; }
