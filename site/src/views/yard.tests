@@ -69,6 +69,21 @@ test "a car that's dragged past two others leaves them in order" {
   expect tab.texts(css(".coupled")) == ["Tanker", "Boxcar", "Ore car"]
 }
 
+fn handle(number: Int) -> Text {
+  css(".consist li:nth-child({number}) button:not([aria-label^=Uncouple])")
+}
+
+test "a car that's moved past its twin by keyboard is the one that's then uncoupled" {
+  tab = open_tab("/?ride=prairie-20-boxcar-boxcar-tanker")
+  tab.focus(handle(1))
+  for key in ["space", "right", "right", "space"] { tab.press(key) }
+
+  expect tab.address() == "/?ride=prairie-20-boxcar-tanker-boxcar" and tab.is_focused(handle(3))
+  for key in ["tab", "enter"] { tab.press(key) }
+
+  expect tab.address() == "/?ride=prairie-20-boxcar-tanker"
+}
+
 fn sections(tab: BrowserTab) -> List<Text> { tab.texts(css(".section")) }
 fn selected(tab: BrowserTab) -> Text { tab.name_of(css(".section[aria-pressed=true]")) }
 fn stamped(tab: BrowserTab) -> List<Text> { tab.texts(css(".ticket.found strong")) }
