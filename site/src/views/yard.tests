@@ -1,6 +1,8 @@
+import random
 import test_tabs { BrowserTab, css, open_blank_tab, open_tab, wait }
 import ../audio/listener { Listener }
 import ../audio/speaker { Speaker }
+import ../rules/stock { Car }
 
 with test_tabs, Speaker = Listener {}
 
@@ -82,6 +84,40 @@ test "a car that's moved past its twin by keyboard is the one that's then uncoup
   for key in ["tab", "enter"] { tab.press(key) }
 
   expect tab.address() == "/?ride=prairie-20-boxcar-tanker"
+}
+
+// With only two kinds of car, most moves pass a twin, and some leave the train as it was.
+test "the keys stay with the car that they moved, through any moves, couplings and uncouplings" {
+  set_time_limit(5m)
+  tab = open_tab("/?ride=prairie-20")
+  var cars = List<Car>(), rng = random.new(1)
+  for _ in 0..25 {
+    while cars.size < 5 {
+      cars.push(if rng.below(3) == 0 { :tanker } else { :boxcar })
+      tab.click("Couple {cars[cars.size - 1].label}")
+    }
+
+    (from, to) = (rng.below(5), rng.below(5))
+    tab.press_in(handle(from + 1), "space")
+    for _ in 0..(to - from).abs() {
+      tab.press(if to > from { "right" } else { "left" })
+    }
+
+    tab.press("space")
+    moved = cars.remove(from)
+    cars.insert(to, moved)
+    expect tab.is_focused(handle(to + 1))
+
+    // No other car takes over the focus from one that has gone.
+    if rng.below(2) == 0 {
+      for key in ["tab", "enter"] { tab.press(key) }
+
+      _ = cars.remove(to)
+      expect not tab.is_visible(css(".consist li:focus-within"))
+    }
+
+    expect tab.texts(css(".coupled")) == cars.map(car => Text(car.label))
+  }
 }
 
 fn sections(tab: BrowserTab) -> List<Text> { tab.texts(css(".section")) }
