@@ -3,7 +3,7 @@
 A web page where a train is the drum kit. Each axle clacks as it crosses a rail joint, so the cars that you couple and the length of the rails make the rhythm. The page writes out the tune, names each bar's feel, and synthesizes all of its sound.
 
 - **Drive.** Press *All aboard!*, or set the throttle with its slider or the keys 0 to 8. Hold B to brake.
-- **Make up a train** of the engine and up to five cars, and drag them into order. Each car and track shows the feel that it would bring.
+- **Make up a train** of the engine and up to five cars, and put them in order by dragging or by keyboard, where the focus stays with the car that you moved. Each car and track shows the feel that it would bring.
 - **Lay a route** of one to eight sections, each of one to eight rails of one of five tracks. The last leads back to the first, making a lap. *From the top* puts the train back where a ride starts, at the same speed.
 - **Move your seat** by clicking or dragging along the train. That changes which axles are loudest.
 - **Hear where "one" is** with *Accent the downbeat*, the switch by the large bar. Each bar's downbeat rings as a bell, and the tune's panel puts a diamond round its dot.

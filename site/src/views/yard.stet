@@ -9,14 +9,13 @@ import ../rules/train { Train, max_cars }
 import ../state/depot
 import ./vehicles
 
-// A car's tag stays the same as it's moved past cars of other kinds, so it keeps the focus.
-data Coupled { index: Size, car: Car, tag: Text }
+// Two cars or sections may be just alike, so each row has a tag that moves with it and keeps the
+// focus. The tags that aren't in use come last.
+fn new_tags(count: Size) -> List<Int> { List.filled_by(count, index => Int(index)) }
 
-fn tagged(cars: [Car]) -> List<Coupled> {
-  List.filled_by(cars.size, index => {
-    car = cars[index]
-    Coupled { index, car, tag: "{car.name}-{cars[..index].count(other => other == car)}" }
-  })
+fn move_tag(edit tags: List<Int>, from: Size, to: Size) {
+  tag = tags.remove(from)
+  tags.insert(to, tag)
 }
 
 pub view Yard() {
@@ -28,8 +27,23 @@ pub view Yard() {
   </section>
 }
 
+data Coupled { index: Size, car: Car, tag: Int }
+
 view Consist() {
+  var tags = new_tags(max_cars)
   live cars = depot.chosen.train.cars
+  live rows =
+    List.filled_by(@cars.size, index => Coupled { index, car: @cars[index], tag: @tags[index] })
+
+  fn move(from: Size, to: Size) {
+    move_tag(edit @tags, from, to)
+    depot.shunt(from, to)
+  }
+
+  fn uncouple(index: Size) {
+    move_tag(edit @tags, index, max_cars - 1)
+    depot.uncouple(index)
+  }
 
   <div>
     <header>
@@ -41,19 +55,19 @@ view Consist() {
     <div class="consist" tabindex="-1">
       if @cars.is_empty() { <p>"The engine is running light. Couple a car below."</p> }
       <Sortable
-        items={tagged(@cars)}
-        id={coupled => coupled.tag}
+        items={@rows}
+        id={coupled => (coupled.car, coupled.tag)}
         name={coupled => "{coupled.car.label}"}
         label="Cars behind the engine"
         flow={:across}
-        on.move={depot.shunt(value.from.index, value.to.index)}
+        on.move={move(value.from.index, value.to.index)}
       >
         view row(coupled) {
           <span class="coupled paint-{coupled.car.name}">{coupled.car.label}</span>
           <button
             class="ghost icon small"
             aria-label="Uncouple car {coupled.index + 1}, {coupled.car.label}"
-            on.click={depot.uncouple(coupled.index)}
+            on.click={uncouple(coupled.index)}
           >
             <Icon name={icons.x}/>
           </button>
@@ -103,8 +117,7 @@ view Sidings() {
 data Laid { index: Size, section: Section, tag: Int }
 
 view Sections() {
-  // Sections may be just alike, so each row has a tag that moves with it and keeps the focus.
-  var tags = List.filled_by(max_sections, index => Int(index))
+  var tags = new_tags(max_sections)
   live sections = depot.laid.sections
   live rows = List.filled_by(@sections.size, index => Laid {
     index,
@@ -113,8 +126,7 @@ view Sections() {
   })
 
   fn move(from: Size, to: Size) {
-    tag = @tags.remove(from)
-    @tags.insert(to, tag)
+    move_tag(edit @tags, from, to)
     depot.move_section(from, to)
   }
 
