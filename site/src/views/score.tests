@@ -1,4 +1,4 @@
-import test_tabs { BrowserTab, css, open_blank_tab, open_tab, role, wait }
+import test_tabs { BoundingBox, BrowserTab, css, open_blank_tab, open_tab, role, wait }
 import ../audio/listener { Listener }
 import ../audio/speaker { Speaker }
 import ../rules/link
@@ -108,6 +108,46 @@ test "any setup's bar is named and written out, with all its axles" (
   for x in heads {
     expect tab.count(css(".score .head[cx='{x}']")) == heads.count(it => it == x)
   }
+}
+
+fn middle(box: BoundingBox) -> (F64, F64) { (box.x + box.width / 2.0, box.y + box.height / 2.0) }
+
+// Expects this many dots in each lane, from the engine's down. They're all inside it, and large
+// enough to see, and no two touch.
+fn expect_countable(tab: BrowserTab, counts: [Int]) {
+  drawn = tab.bounding_boxes(css(".lane circle"))
+  expect drawn.size == counts.sum() and drawn.all(dot => dot.width >= 3.5)
+  lanes = tab.bounding_boxes(css(".lane rect"))
+  expect counts == lanes.map(
+    lane => drawn.count(
+      dot => lane.y - 0.5 <= dot.y and dot.y + dot.height <= lane.y + lane.height + 0.5
+    )
+  )
+  for index, dot in drawn {
+    for other in drawn[..index] {
+      ((x, y), (other_x, other_y)) = (middle(dot), middle(other))
+      expect (x - other_x).hypot(y - other_y) > (dot.width + other.width) / 2.0
+    }
+  }
+}
+
+test "two axles of one car that land together have a dot each, at their foot" {
+  tab = open_tab("/?ride=quarry-64-hopper")
+  expect tab.texts(css("#feel")) == ["Straight"]
+  expect_countable(tab, [2, 4])
+
+  // A foot is 18 wide.
+  expect dots(tab, "cx", [8, 32, 48, 56, 72, 80]) == [0, 24, 8, 16, 0, 8].map(foot => "{18 * foot}")
+  tab.visit("/?ride=quarry-20-diner")
+  expect tab.texts(css("#feel")) == ["Polka"]
+  expect_countable(tab, [2, 6])
+  expect dots(tab, "cx", [48, 80, 52, 84]) == [8, 8, 12, 12].map(foot => "{18 * foot}")
+}
+
+test "five diners have all their 32 dots, on a desk and on a phone" {
+  tab = open_tab("/?ride=quarry-20-diner-diner-diner-diner-diner")
+  tab.resize(each(1366, 390), 800)
+  expect_countable(tab, [2, 6, 6, 6, 6, 6])
 }
 
 // The name, the book's highlight, the tempo and the large bar's clacks.
