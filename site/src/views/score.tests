@@ -1,12 +1,17 @@
-import test_tabs { BoundingBox, BrowserTab, css, open_blank_tab, open_tab, role, wait }
+import random
+import test_tabs {
+  BoundingBox, BrowserTab, becomes_true, css, open_blank_tab, open_tab, role, wait,
+}
 import ../audio/listener { Listener }
 import ../audio/speaker { Speaker }
 import ../rules/link
 import ../rules/naming
-import ../rules/route
+import ../rules/route { Route, Section }
 import ../rules/setup { Setup }
+import ../rules/stock { Car }
 import ../rules/track { Track }
 import ../rules/train { Train }
+import ../rules/tune
 
 with test_tabs, Speaker = Listener {}
 
@@ -148,6 +153,42 @@ test "five diners have all their 32 dots, on a desk and on a phone" {
   tab = open_tab("/?ride=quarry-20-diner-diner-diner-diner-diner")
   tab.resize(each(1366, 390), 800)
   expect_countable(tab, [2, 6, 6, 6, 6, 6])
+}
+
+// Every bar of these routes is a fill. Half of the cars are those with the most axles.
+test "every clack can be counted, in any bar of any tune, and the drawing keeps its size" {
+  set_time_limit(5m)
+  var rng = random.new(each(u64(1), 2, 3, 4))
+  tab = open_tab("/")
+  tab.resize(390, 800)
+  crowded: List<Car> = [:hopper, :coach, :diner]
+  for _ in 0..4 {
+    cars = List.filled_by(1 + rng.below(5), _ => {
+      if rng.below(2) == 0 { crowded[rng.below(3)] } else { stock.cars[rng.below(8)] }
+    })
+
+    sections = List.filled_by(4, _ => Section { track: Track.all[rng.below(5)], rails: 1 })
+    (train, laid) = (Train { cars }, Route { sections })
+    tab.visit("/?ride={link.write(Setup(train, laid, rng.below(train.length())))}")
+    tab.set_frame_rate(10)
+    height = tab.bounding_box(css(".score > svg")).height
+    tab.press("8")
+    for index, bar in tune.write(train, laid) {
+      expect becomes_true(
+        5s,
+        () => tab.texts(css("[aria-current=true] .bar-number")) == ["{index + 1}"],
+      )
+      counts =
+        train.units().map(unit => Int(bar.notes.count(note => note.axle.unit == unit.number)))
+      expect_countable(tab, counts)
+      expect tab.bounding_box(css(".score > svg")).height == height
+    }
+  }
+}
+
+test "a coach's two clacks that are 2 feet apart in a long bar don't touch" {
+  tab = open_tab("/?ride=summit1.quarry1-50-coach")
+  expect_countable(tab, [2, 7])
 }
 
 // The name, the book's highlight, the tempo and the large bar's clacks.
