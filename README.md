@@ -56,6 +56,11 @@ The tune's panel draws each bar from its beginning, and marks the one that's pla
 - *Proved:* For any train and route, the tune has one bar for each rail, and a bar begins just when the engine's front axle meets a joint. At every foot of a ride, on any lap and whatever the speed, an axle sounds if the tune has its note there, and not otherwise. The tune has no other notes. The rule for the bar that's playing gives the one whose rail is under the engine's front axle, or bar 1 before the engine's first clack.
 - *Only tested:* Drawing the tune and the large bar, and that the mark, the gauge and the book keep time with the sound.
 
+**The large bar shows a dot that you can see for each clack.** It's in its vehicle's lane, at its own foot of the bar, and a larger one is louder. Dots that would touch are put one above the other, and a lane that has any in the tune is made tall enough for them.
+
+- *Proved:* The rule for a lane gives one dot for each of its vehicle's clacks, at that clack's place in the bar. Any two of them are further apart than the largest dot is wide.
+- *Only tested:* Drawing them there, their sizes, and that they stay inside their lanes, on a desk and on a phone.
+
 **Each bar's name is the closest stored pattern to its own clacks, or none if all are too far off.** Any of its clacks may be the downbeat. A pattern's miss is the furthest that a clack is from its nearest note, or a note from its nearest clack. More than a thirty-second of the bar is too far. Among equally close patterns the earlier one wins, with feels in the book's order and a feel's bars in their stored order. Only then does the downbeat whose axle is nearer the front win, and of two clacks of one axle, the earlier.
 
 A name needn't have one clack for each note: several clacks may stand for one note, or one clack for two notes. The staff shows the named pattern, with the real clacks as dots below it. That's deliberate, as are the stored bars and the thirty-second.

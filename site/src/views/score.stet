@@ -1,8 +1,8 @@
 // The bar that's playing. The staff has the named pattern, and the lanes under it have every clack.
 import icons { Icon }
 import ../rules/bar { ticks_per_bar }
+import ../rules/lanes
 import ../rules/naming { Fit }
-import ../rules/seat
 import ../rules/train { Unit }
 import ../state/address
 import ../state/depot
@@ -13,8 +13,9 @@ import ./staff { FreeStaff, Staff }
 // The bar is drawn one unit wide for each tick.
 const bar_width = F64(ticks_per_bar)
 const lanes_top = 24.0
+
+// The lanes share this evenly, and one that needs more than its share adds to it.
 const lanes_height = 204.0
-const lanes_bottom = lanes_top + lanes_height
 
 pub view Score() {
   live is_varied = not depot.laid.has_one_track()
@@ -70,18 +71,22 @@ fn describe_miss(fit: Fit) -> Text {
 }
 
 view WrittenBar() {
-  live units = depot.chosen.train.units()
+  live units = depot.consist.units()
+  live heights = @units.map(
+    unit => max(lanes_height / F64(@units.size), F64(lanes.least_height(depot.bars, unit.number)))
+  )
+  live bottom = lanes_top + @heights.sum()
   live feet = position.playing.notes.map(note => position.written.foot_of(note.foot)).sorted()
   live spoken_feet = @feet.map(foot => "{foot}").join(", ")
 
   <svg
-    viewBox="-112 -56 712 310"
+    viewBox="-112 -56 712 {@bottom + 82.0}"
     role="img"
     aria-label="Clacks at {@spoken_feet} feet into the bar"
   >
-    <Ruler/>
+    <Ruler bottom={@bottom}/>
     if position.playing.fit is some(fit) {
-      for note in fit.pattern.notes { <path class="guide" d="M{note} 10V{lanes_bottom}"/> }
+      for note in fit.pattern.notes { <path class="guide" d="M{note} 10V{@bottom}"/> }
       <Staff pattern={fit.pattern.text} width={bar_width}/>
     } else {
       <FreeStaff
@@ -90,13 +95,17 @@ view WrittenBar() {
       />
     }
     for unit in @units key unit.number {
-      <Lane unit={unit} height={lanes_height / F64(@units.size)}/>
+      <Lane
+        unit={unit}
+        top={lanes_top + @heights[..unit.number].sum()}
+        height={@heights[unit.number]}
+      />
     }
-    <Playhead/>
+    <Playhead bottom={@bottom}/>
   </svg>
 }
 
-view Playhead() {
+view Playhead(bottom: F64) {
   live bars = (position.played - F64(position.written.downbeat)) / F64(position.playing.track.rail)
 
   if driver.travel > 0.0 {
@@ -105,37 +114,37 @@ view Playhead() {
       x={@bars.floor_mod(1.0) * bar_width}
       y="-16"
       width="2"
-      height={lanes_bottom + 16.0}
+      height={bottom + 16.0}
     />
   }
 }
 
-view Ruler() {
+view Ruler(bottom: F64) {
   live rail = position.playing.track.rail
 
   <g class="ruler">
     for foot in 0..=@rail {
       x = foot * ticks_per_bar / @rail
-      <path d="M{x} {lanes_top}V{lanes_bottom}"/>
-      if foot * 4 % @rail == 0 { <text x={x} y={lanes_bottom + 20.0}>"{foot} ft"</text> }
+      <path d="M{x} {lanes_top}V{bottom}"/>
+      if foot * 4 % @rail == 0 { <text x={x} y={bottom + 20.0}>"{foot} ft"</text> }
     }
   </g>
 }
 
-view Lane(unit: Unit, height: F64) {
-  <g
-    class="lane paint-{unit.vehicle.name}"
-    transform="translate(0 {lanes_top + (F64(unit.number) + 0.5) * height})"
-  >
+view Lane(unit: Unit, top: F64, height: F64) {
+  live dots = lanes.dots(position.playing, unit.number)
+
+  <g class="lane paint-{unit.vehicle.name}" transform="translate(0 {top + height / 2.0})">
     <rect y={2.0 - height / 2.0} width={bar_width} height={height - 4.0} rx="4"/>
     <text x="-110" y="5">{unit.vehicle.label}</text>
     for axle in unit.axles() key axle.offset {
-      for repeat, note in position.playing.notes.filter(note => note.axle == axle) key repeat {
+      for repeat, dot in @dots.filter(dot => dot.note.axle == axle) key repeat {
         <circle
           id={if repeat == 0 { "note-{axle.offset}" } else { "note-{axle.offset}-{repeat}" }}
-          class.lit={driver.is_lit(note)}
-          cx={position.written.tick_of(note.foot)}
-          r={(15.0 * seat.volume(depot.chosen.seat, axle.offset).sqrt()).round_to(1)}
+          class.lit={driver.is_lit(dot.note)}
+          cx={dot.tick}
+          cy={dot.drop}
+          r={lanes.radius(depot.chosen.seat, dot.note).round_to(1)}
         />
       }
     }

@@ -1,0 +1,86 @@
+// Where the large bar's dots go in their vehicles' lanes. It's drawn one unit wide for each tick.
+import ./bar { Bar, Tick }
+import ./seat
+import ./tune { Note, TuneBar }
+
+// Two dots whose middles are this far apart don't touch, even with their outlines.
+const spacing = 32
+
+// `drop` is how far the dot is below the middle of its lane.
+pub data Dot { note: Note, tick: Tick, drop: Int }
+
+pub fn radius(place: Size, note: Note) -> F64 {
+  claim result <= F64(spacing) / 2.0 - 1.0
+
+  15.0 * seat.volume(place, note.axle.offset).sqrt()
+}
+
+// The dots of the unit with this number.
+pub fn dots(bar: TuneBar, unit: Int) -> List<Dot> {
+  // Each of its clacks has one, at its own place in the bar.
+  spec clacks = bar.notes.filter(note => note.axle.unit == unit)
+  claim result.size == clacks.size
+  claim every index, dot in result {
+    dot.note == clacks[index]
+      and dot.tick == Bar { track: bar.track, downbeat: bar.downbeat.foot }.tick_of(dot.note.foot)
+  }
+
+  // None hides any part of another.
+  claim every index, dot in result {
+    every other in result[..index] {
+      (dot.tick - other.tick).abs() >= spacing or (dot.drop - other.drop).abs() >= spacing
+    }
+  }
+
+  written = Bar { track: bar.track, downbeat: bar.downbeat.foot }
+  notes = bar.notes.filter(note => note.axle.unit == unit)
+  ticks = notes.map(note => written.tick_of(note.foot))
+  drops = spread(ticks)
+  List.filled_by(notes.size, i => Dot { note: notes[i], tick: ticks[i], drop: drops[i] })
+}
+
+// Dots that would touch are put in rows, and the rest stay in the middle of the lane.
+fn spread(ticks: [Tick]) -> List<Int> {
+  claim result.size == ticks.size
+  claim every later in 0..ticks.size {
+    every earlier in 0..later {
+      if are_close(ticks[earlier], ticks[later]) { result[later] >= result[earlier] + spacing }
+    }
+  }
+
+  var rows = List<Int>()
+  for index, tick in ticks {
+    invariant rows.size == index and every later in 0..index {
+      every earlier in 0..later {
+        if are_close(ticks[earlier], ticks[later]) { rows[later] > rows[earlier] }
+      }
+    }
+
+    var row = 0
+    for earlier in 0..index {
+      invariant every done in 0..earlier {
+        if are_close(ticks[done], tick) { row > rows[done] }
+      }
+
+      if are_close(ticks[earlier], tick) { row = max(row, rows[earlier] + 1) }
+    }
+
+    rows.push(row)
+  }
+
+  last_row = rows.max() else 0
+  List.filled_by(ticks.size, index => {
+    tick = ticks[index]
+    is_alone = ticks.count(other => are_close(other, tick)) == 1
+    if is_alone { 0 } else { rows[index] * spacing - last_row * spacing / 2 }
+  })
+}
+
+fn are_close(a: Tick, b: Tick) -> Bool { (a - b).abs() < spacing }
+
+// How high a unit's lane has to be. That goes by the whole tune, so that the lanes keep still as it
+// plays.
+pub fn least_height(bars: [TuneBar], unit: Int) -> Int {
+  reach = bars.flat_map(bar => dots(bar, unit)).map(dot => dot.drop.abs()).max() else 0
+  2 * reach + spacing + 2
+}
