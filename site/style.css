@@ -30,7 +30,7 @@
 .paint-diner { --paint: #5f8be8; }
 
 /* A scroll bar that came and went would move the buttons sideways. */
-html { scrollbar-gutter: stable; }
+html { overflow-y: scroll; }
 
 h1, h2, h3, p { margin: 0; }
 
