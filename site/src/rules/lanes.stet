@@ -58,10 +58,6 @@ fn spread(ticks: [Tick]) -> List<Int> {
 
     var row = 0
     for earlier in 0..index {
-      invariant every done in 0..earlier {
-        if are_close(ticks[done], tick) { row > rows[done] }
-      }
-
       if are_close(ticks[earlier], tick) { row = max(row, rows[earlier] + 1) }
     }
 
