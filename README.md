@@ -22,7 +22,7 @@ A key that types a letter from A to Z, in either case, works the control that ha
 
 While the browser has the sound stopped, or hasn't yet started it, the train waits, and the controls still take their settings. After half a second the page says "Tap or press a key for sound". A tap anywhere or any key asks for the sound, and the train goes on from where it was.
 
-While you listen to an example, your own setup (cars, route and seat) is set aside, and *Back to my train* brings it back. An example is one section of four rails. Change its cars or its route and it's yours too. The button then reads *My other train*, and swaps the two. Just one setup is kept aside: pressing an example while a setup of yours is showing puts that one aside instead.
+While you listen to an example, your own setup (cars, route and seat) is set aside, and *Back to my train* brings it back. An example is one section of four rails. Change its cars or its route and it's yours too. The button then reads *My other train*, and swaps the two. Just one setup is kept aside: pressing an example while a setup of yours is showing puts that one aside instead, with no warning.
 
 A button stays where you pressed it, so a second press on that spot presses it again. If the press changed the height of something above it, the page scrolls by as much. In a window too tall for that, a gap opens above the button's panel or at the page's foot, until the next press. The notice of a new stamp or a copied link lets presses through, and goes by itself.
 
@@ -58,7 +58,7 @@ The tune's panel draws each bar from its beginning, and marks the one that's pla
 
 **The large bar shows a dot that you can see for each clack.** It's in its vehicle's lane, at its own foot of the bar, and a larger one is louder. Dots that would touch are put one above the other, and a lane that has any in the tune is made tall enough for them.
 
-- *Proved:* The rule for a lane gives one dot for each of its vehicle's clacks, at that clack's place in the bar. Any two of them are further apart than the largest dot is wide.
+- *Proved:* The rule for a lane gives one dot for each of its vehicle's clacks, at that clack's place in the bar. Any two dots of a lane are further apart than the largest dot is wide.
 - *Only tested:* Drawing them there, their sizes, and that they stay inside their lanes, on a desk and on a phone.
 
 **Each bar's name is the closest stored pattern to its own clacks, or none if all are too far off.** Any of its clacks may be the downbeat. A pattern's miss is the furthest that a clack is from its nearest note, or a note from its nearest clack. More than a thirty-second of the bar is too far. Among equally close patterns the earlier one wins, with feels in the book's order and a feel's bars in their stored order. Only then does the downbeat whose axle is nearer the front win, and of two clacks of one axle, the earlier.
@@ -109,10 +109,21 @@ The proofs and the page tests stop at the `Speaker` port. Past it, site/test/web
 - The seat changes the volumes, and never the name or the downbeat. It keeps its distance from the front as cars change, unless the train gets too short for it.
 - A feel may have several stored bars, such as a shuffle of two beats or of four. The book shows one.
 - The brake overrides the throttle while it's held, and the train pulls away again afterward.
-- The clacks and the picture run a tenth of a second behind the controls, which keeps the beat even. If the page stalls for longer, so does the train, as it can when a slow device changes cars or a long route.
-- If the sound device sticks, the train waits for it. The device's own delay isn't made up for, so on a slow one the sound trails the picture.
-- The address takes the seat once it has rested for 0.4 seconds, and every other change at once.
-- A hidden tab plays on, unless the browser slows its timers.
+- The clacks and the picture run a tenth of a second behind the controls, which keeps the beat even. If the page stalls for longer, so does the train, as it can when a slow device changes cars or a long route. So a very slow page plays slower than its gauge says.
+- If the sound device sticks, the train waits for it, with no message. The device's own delay isn't made up for, so on a slow one the sound trails the picture.
+- The address takes the seat once it has rested for 0.4 seconds, and every other change at once. A reload before then puts the seat back.
+- A hidden tab plays on, unless the browser slows its timers, which slows the train.
+
+## Limits
+
+- In a high-contrast theme the tune doesn't mark the bar that's playing. In a dark one, the diamonds and the vehicles' names in the large bar can hardly be seen.
+- On a screen narrower than 340 pixels, the yard is cut off and the page scrolls sideways. Large text does the same on a phone.
+- On a phone, a first touch that holds the horn is silent, with no message.
+- The horn and the brake ignore a click with no pointer or key going down, which some assistive tools send.
+- While one finger holds a chime, another can't press *Roll to a stop*.
+- If copying a link fails, the page points to the address bar, whose link also has the setup that's set aside.
+- If the address's second setup is damaged, it's dropped with no message.
+- If the stored stamps can't be read, the book starts empty, with no message.
 
 ## The code
 
