@@ -19,8 +19,8 @@ task hear_presses {
 fn find_pressed(target: EventTarget?) -> Pressed? {
   button = try target?.as<Element>()?.closest(".panel button")
 
-  // A row's buttons may move it or remove it, so it's their list that's kept still.
-  element: Element = button.closest("ul") else button
+  // A row's buttons may move it or remove it, so it's the box round their list that's kept still.
+  element: Element = button.closest("ul")?.parent_element else button
   Pressed { element, top: element.get_bounding_client_rect().top }
 }
 

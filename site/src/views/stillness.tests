@@ -151,6 +151,20 @@ test "a button that's pressed stays put and uncovered, for any setups, window an
   }
 }
 
+test "the list of cars stays put as they're uncoupled, down to the last" {
+  set_time_limit(120s)
+  device = each(Device.phone, Device.desk)
+  tab = open_on(device, "/?ride=quarry-20-diner-diner-diner-diner")
+  scroll(tab, "Uncouple car 1, Diner", 400.0)
+  for _ in 0..4 {
+    top = tab.bounding_box(css(".consist")).y
+    press(tab, device, middle_of(tab, "Uncouple car 1, Diner"))
+    expect tab.bounding_box(css(".consist")).y.is_near(top, 1.0)
+  }
+
+  expect tab.address() == "/?ride=quarry-20"
+}
+
 test "the notice of a new stamp doesn't take a press that's meant for the button under it" {
   set_time_limit(120s)
   device = each(Device.phone, Device.desk)
