@@ -116,6 +116,7 @@ The proofs and the page tests stop at the `Speaker` port. Past it, site/test/web
 
 ## Limits
 
+- Where an accent lands with another axle of its own kind, that moment may be up to 3 dB quieter than with the switch off. It's 2.8 dB in `?ride=quarry-56-caboose-caboose`.
 - In a high-contrast theme the tune doesn't mark the bar that's playing. In a dark one, the diamonds and the vehicles' names in the large bar can hardly be seen.
 - On a screen narrower than 340 pixels, the yard is cut off and the page scrolls sideways. Large text does the same on a phone.
 - On a phone, a first touch that holds the horn is silent, with no message.
