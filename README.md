@@ -86,7 +86,7 @@ A name needn't have one clack for each note: several clacks may stand for one no
 **The setup that you set aside is never lost by changing an example, swapping or reloading.** It is lost if you press an example while another setup of yours is showing, since that one takes its place.
 
 - *Proved:* The rules for changing the cars, the route or the seat leave it as it was, and so does the one for going from one example to another. The button's rule brings it back, and neither loses a setup of yours nor makes an example yours. An example sets aside the setup of yours that was showing.
-- *Only tested:* That each control uses its rule, the button's words, and keeping both setups in the address. That a pressed button stays put, which is tried with random setups at the top, middle and bottom of eight windows.
+- *Only tested:* That each control uses its rule, the button's words, and keeping both setups in the address. That a pressed button stays put, which is tried with random setups at the top, middle and bottom of nine windows.
 
 **Laying a route changes just the section that you meant, stays within the limits, and keeps the selection with its section.**
 

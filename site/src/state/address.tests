@@ -2,6 +2,7 @@ import random
 import test_tabs { BrowserTab, css, open_tab, wait }
 import ../audio/listener { Listener }
 import ../audio/speaker { Speaker }
+import ../helpers { setup_shown, way_back }
 import ../rules/examples
 import ../rules/patterns { Feel }
 import ../rules/route
@@ -126,11 +127,6 @@ fn every_pair_of_moves() -> List<Move> {
   moves + [Move.all[0]]
 }
 
-fn shown(tab: BrowserTab) -> (List<Text>, Text, List<Text>) {
-  cars_and_track = tab.texts(css(".coupled, .tracks [aria-pressed=true] strong"))
-  (cars_and_track, tab.value("Seat"), tab.texts(css(".book header button:enabled")))
-}
-
 // This runs in Chromium, where a session for each generated input would take many minutes.
 test "a reload loses nothing that the player has made" {
   set_time_limit(5m)
@@ -145,7 +141,8 @@ test "a reload loses nothing that the player has made" {
 
     if move == :change_seat { wait(500ms) }
     reloaded.reload()
-    expect shown(reloaded) == shown(left_open)
+    expect setup_shown(reloaded) == setup_shown(left_open)
+    expect way_back(reloaded) == way_back(left_open)
   }
 }
 
@@ -189,7 +186,6 @@ fn draw_press(kind: Int, edit rng: random.Rng) -> Press {
 // This runs in Chromium too, so it's one long session.
 test "the player's setups follow the model, with a reload after every press" {
   set_time_limit(5m)
-  button = css(".book header button:enabled")
   tab = open_tab("/?ride=prairie-20-boxcar")
   var model = Model { own: [setup.opening] }, rng = random.new(1)
   var tried = Set<(List<Text>, Int)>()
@@ -202,7 +198,7 @@ test "the player's setups follow the model, with a reload after every press" {
       :example(feel) => tab.click(css(".ticket:nth-child({Int(feel) + 1})"))
       :track(track) => tab.click("{track.label}, {track.rail} ft rails")
       :seat(feet) => tab.type("Seat", "{feet}")
-      :button => if tab.count(button) > 0 { tab.click(button) }
+      :button => click_if_enabled(tab, css(".book header button"))
     }
 
     // These two may move nothing but the seat.
@@ -213,7 +209,7 @@ test "the player's setups follow the model, with a reload after every press" {
     expect tab.texts(css(".coupled")) == due.train.cars.map(car => Text(car.label))
     laid = due.route.sections[0].track
     expect tab.attribute("{laid.label}, {laid.rail} ft rails", "aria-pressed") == "true"
-    expect tab.value("Seat") == "{due.seat}" and tab.texts(button) == model.button()
+    expect tab.value("Seat") == "{due.seat}" and way_back(tab) == model.button()
   }
 
   // Each kind of press was made with each of the button's three states.

@@ -1,5 +1,6 @@
-import test_tabs { css, open_blank_tab, open_tab, wait }
+import test_tabs { css, open_tab, wait }
 import ../audio/listener { Listener, interrupted }
+import ../helpers { car_handle, open_on }
 
 with test_tabs, Speaker = Listener {}
 
@@ -30,10 +31,7 @@ test "the page asks for a tap once the train has waited half a second, and until
 
 test "a phone shows the request for a tap, with the throttle still under the finger"
     with Speaker = interrupted(0s, 2s) {
-  tab = open_blank_tab()
-  tab.add_touch_screen()
-  tab.resize(340, 700)
-  tab.visit("/")
+  tab = open_on(:narrowest_phone, "/")
   throttle = tab.bounding_box("Throttle")
   tab.finger_down("Throttle", 10.0, 10.0)
   tab.finger_move("Throttle", throttle.width / 2.0, 10.0)
@@ -48,7 +46,7 @@ test "a phone shows the request for a tap, with the throttle still under the fin
 
 test "any key asks for the sound, even one that's being used to move a car" {
   tab = open_tab("/?ride=prairie-20-boxcar-ore")
-  tab.focus(css(".consist li:first-child button:not([aria-label^=Uncouple])"))
+  tab.focus(car_handle(1))
   for key in ["space", "right", "escape", "z", "9", "tab", "shift", "ctrl+2"] {
     tries = Speaker.wake.calls.size
     tab.press(key)

@@ -1,6 +1,7 @@
 import test_tabs { BrowserTab, css, open_tab, wait }
 import ../audio/listener { Listener, interrupted }
 import ../audio/speaker { Hit }
+import ../helpers { accent_switch, marked_bar }
 import ../rules/route
 
 with test_tabs, Speaker = Listener {}
@@ -269,17 +270,16 @@ test "a section that's removed from under the train takes whole laps off" {
 test "from the top keeps the speed, makes no clack, and plays the first bar's clacks again" {
   set_time_limit(120s)
   tab = set_off_on_two_tracks()
-  mark = css(".sheet [aria-current=true] .bar-number")
   wait(8s)
   before = heard().size
-  expect tab.texts(mark) == ["7"]
+  expect marked_bar(tab) == ["7"]
   tab.click("From the top")
-  expect tab.texts(mark) == ["1"] and tab.texts(css("#speed")) == ["32"] and heard().size == before
+  expect marked_bar(tab) == ["1"] and tab.texts(css("#speed")) == ["32"] and heard().size == before
 
   // The first clacks are 8 feet on, which takes 0.17 seconds.
-  expect next_clacks(140ms).is_empty() and tab.texts(mark) == ["1"]
+  expect next_clacks(140ms).is_empty() and marked_bar(tab) == ["1"]
   expect next_clacks(1500ms) == [(8, 0), (72, 0), (32, 24), (48, 40), (8, 48), (72, 64)]
-  expect tab.texts(mark) == ["2"]
+  expect marked_bar(tab) == ["2"]
 }
 
 test "from the top puts a standing train back too, and leaves an example an example" {
@@ -294,8 +294,6 @@ test "from the top puts a standing train back too, and leaves an example an exam
   tab.click("From the top")
   expect speed_and_place(tab) == start and tab.is_enabled("Back to my train")
 }
-
-const accent_switch = "Accent the downbeat"
 
 fn set_off_accented(link: Str, notch: Notch) -> BrowserTab {
   tab = open_tab("/?ride={link}")

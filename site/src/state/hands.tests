@@ -1,5 +1,6 @@
 import test_tabs { css, open_tab }
 import ../audio/listener { Listener }
+import ../helpers { car_handle }
 
 with test_tabs, Speaker = Listener {}
 
@@ -58,7 +59,7 @@ test "a key lets go even if the focus has moved to a car, and that's been picked
   tab.focus("Brake")
   tab.key_down(key)
   expect tab.attribute("Brake", "aria-pressed") == "true"
-  tab.focus(css(".consist li:first-child button:not([aria-label^=Uncouple])"))
+  tab.focus(car_handle(1))
   tab.press(if key == "space" { "enter" } else { "space" })
   tab.key_up(key)
   expect tab.attribute("Brake", "aria-pressed") == "false"

@@ -1,10 +1,9 @@
-import test_tabs { BrowserTab, css, open_tab }
+import test_tabs { css, open_tab }
 import ../audio/listener { Listener }
 import ../audio/speaker { Speaker }
+import ../helpers { setup_shown, stamped, way_back }
 
 with test_tabs, Speaker = Listener {}
-
-fn stamped(tab: BrowserTab) -> List<Text> { tab.texts(css(".ticket.found strong")) }
 
 test "a feel that's made in the yard is stamped once, and stays stamped" {
   tab = open_tab("/")
@@ -48,29 +47,25 @@ test "an example that's been changed is the player's own train" {
   expect stamped(tab) == ["Gallop"] and tab.is_enabled("My other train")
 }
 
-// The cars, the track and the seat.
-fn showing(tab: BrowserTab) -> List<Text> {
-  tab.texts(css(".coupled, .tracks [aria-pressed=true] strong")) + [tab.value("Seat")]
-}
-
 test "changing an example keeps the train that was set aside, and the two swap" {
   tab = open_tab("/?ride=coast-7-hopper-diner")
   tab.click("Hear Waltz")
   tab.click("Prairie, 48 ft rails")
-  expect showing(tab) == ["Ore car", "Prairie 48 ft", "30"]
+  expect setup_shown(tab) == ["Ore car", "Prairie 48 ft", "30"]
   expect tab.texts(css("#feel")) == ["Gallop"]
   tab.reload()
-  expect tab.texts(css(".book header button:enabled")) == ["My other train"]
+  expect way_back(tab) == ["My other train"]
   tab.click("My other train")
-  expect showing(tab) == ["Hopper", "Diner", "Coast 64 ft", "7"]
+  expect setup_shown(tab) == ["Hopper", "Diner", "Coast 64 ft", "7"]
   tab.click("My other train")
-  expect showing(tab) == ["Ore car", "Prairie 48 ft", "30"]
+  expect setup_shown(tab) == ["Ore car", "Prairie 48 ft", "30"]
 
   // Just one setup is kept aside, and an example that has only had its seat moved isn't kept.
   tab.click("Hear March")
   tab.type("Seat", "5")
   tab.click("Back to my train")
-  expect showing(tab) == ["Ore car", "Prairie 48 ft", "30"] and tab.is_disabled("Back to my train")
+  expect setup_shown(tab) == ["Ore car", "Prairie 48 ft", "30"]
+    and tab.is_disabled("Back to my train")
   expect stamped(tab) == ["Gallop"]
 }
 

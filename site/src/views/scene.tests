@@ -1,6 +1,7 @@
 import test_tabs { BrowserTab, css, open_tab, wait }
 import ../audio/listener { Listener }
 import ../audio/speaker { Speaker }
+import ../helpers { playhead }
 
 with test_tabs, Speaker = Listener {}
 
@@ -24,7 +25,7 @@ test "a wheel and its dot light up as the joint and the playhead reach them" {
   expect tab.attribute(css(".spark"), "cx") == "8"
   expect tab.attribute(css(".lane .lit"), "id") == "note-8"
   expect tab.count(css("#rails[transform^='translate(8.']")) == 1
-  expect 0.0 < (tab.attribute(css(".playhead"), "x")?.to_float() else -1.0) < 12.0
+  expect 0.0 < playhead(tab) < 12.0
   wait(300ms)
   expect tab.count(css(".spark, .lane .lit")) == 0
 }
@@ -66,6 +67,12 @@ test "a click on the train takes that seat, which stays aboard when its car goes
   expect tab.attribute("Seat", "aria-valuetext") == "Engine, 40 ft from the front"
 }
 
+// How many feet the rails have slid since the nose passed a joint.
+fn slide(tab: BrowserTab) -> F64 {
+  transform = tab.attribute(css("#rails"), "transform") else ""
+  transform.replace("translate(", "").cut(' ').0.to_float() else panic("the rails have no place")
+}
+
 test "the rails and the playhead follow another track, and a downbeat that isn't the engine's" {
   tab = open_tab("/?ride=quarry-20-boxcar")
   tab.press("3")
@@ -73,18 +80,16 @@ test "the rails and the playhead follow another track, and a downbeat that isn't
 
   // The sound has got to 56.3 feet, less a frame or two. The downbeat was at 48, and a foot of the
   // bar is 18 wide.
-  slide = (tab.attribute(css("#rails"), "transform") else "").replace("translate(", "")
-  expect 23.1 < (slide.cut(' ').0.to_float() else -1.0) < 24.4
-  expect 7.1 < (tab.attribute(css(".playhead"), "x")?.to_float() else -1.0) / 18.0 < 8.4
+  expect 23.1 < slide(tab) < 24.4
+  expect 7.1 < playhead(tab) / 18.0 < 8.4
 }
 
 // How far behind the nose each of the joints that are within 100 feet of it is drawn.
 fn joints_near(tab: BrowserTab) -> List<Int> {
-  slide = (tab.attribute(css("#rails"), "transform") else "").replace("translate(", "").cut(' ').0
   var joints = List<Int>()
   for index in 0..tab.count(css(".joint")) {
     path = tab.attribute(css("#rails > :nth-child({3 + 2 * index})"), "d") else ""
-    x = (path.replace("M", "").cut(' ').0.to_float() else 0.5) + (slide.to_float() else 999.0)
+    x = (path.replace("M", "").cut(' ').0.to_float() else 0.5) + slide(tab)
     if x.abs() <= 100.0 { joints.push(x.floor().to_int() else 999) }
   }
 

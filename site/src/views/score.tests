@@ -1,9 +1,8 @@
 import random
-import test_tabs {
-  BoundingBox, BrowserTab, becomes_true, css, open_blank_tab, open_tab, role, wait,
-}
+import test_tabs { BrowserTab, becomes_true, css, open_tab, role, wait }
 import ../audio/listener { Listener }
 import ../audio/speaker { Speaker }
+import ../helpers { accent_switch, marked_bar, middle, open_on, playhead }
 import ../rules/link
 import ../rules/naming
 import ../rules/route { Route, Section }
@@ -115,8 +114,6 @@ test "any setup's bar is named and written out, with all its axles" (
   }
 }
 
-fn middle(box: BoundingBox) -> (F64, F64) { (box.x + box.width / 2.0, box.y + box.height / 2.0) }
-
 // Expects this many dots in each lane, from the engine's down. They're all inside it, and large
 // enough to see, and no two touch.
 fn expect_countable(tab: BrowserTab, counts: [Int]) {
@@ -130,8 +127,8 @@ fn expect_countable(tab: BrowserTab, counts: [Int]) {
   )
   for index, dot in drawn {
     for other in drawn[..index] {
-      ((x, y), (other_x, other_y)) = (middle(dot), middle(other))
-      expect (x - other_x).hypot(y - other_y) > (dot.width + other.width) / 2.0
+      (here, there) = (middle(dot), middle(other))
+      expect (here.x - there.x).hypot(here.y - there.y) > (dot.width + other.width) / 2.0
     }
   }
 }
@@ -174,10 +171,7 @@ test "every clack can be counted, in any bar of any tune, and the drawing keeps 
     height = tab.bounding_box(css(".score > svg")).height
     tab.press("8")
     for index, bar in tune.write(train, laid) {
-      expect becomes_true(
-        5s,
-        () => tab.texts(css("[aria-current=true] .bar-number")) == ["{index + 1}"],
-      )
+      expect becomes_true(5s, () => marked_bar(tab) == ["{index + 1}"])
       counts =
         train.units().map(unit => Int(bar.notes.count(note => note.axle.unit == unit.number)))
       expect_countable(tab, counts)
@@ -226,7 +220,7 @@ test "the large bar has each of an axle's clacks in a fill, or none, and lights 
   // The rear axle's second clack is 32 feet into the bar, and a foot is 8 wide.
   wait(2200ms)
   expect tab.count(css(".lane .lit")) == 1 and tab.attribute(css(".lane .lit"), "cx") == "256"
-  expect 256.0 < (tab.attribute(css(".playhead"), "x")?.to_float() else -1.0) < 272.0
+  expect 256.0 < playhead(tab) < 272.0
   wait(1800ms)
   expect followers(tab) == ["44", "Heartbeat", "Heartbeat", "Clacks at 0, 24 feet into the bar"]
   expect tab.count(css(".lane.paint-boxcar circle")) == 0
@@ -259,13 +253,8 @@ test "the controls below the large bar keep still as its name changes" {
   expect names.has("Cinquillo") and names.has("No name") and names.size > 2
 }
 
-const accent_switch = "Accent the downbeat"
-
 test "the accent's switch works by mouse, keyboard and touch, and starts off" {
-  tab = open_blank_tab()
-  tab.add_touch_screen()
-  tab.resize(390, 800)
-  tab.visit("/")
+  tab = open_on(:phone, "/")
   expect tab.count(role(:switch, accent_switch)) == 1 and not tab.is_checked(accent_switch)
   tab.click(accent_switch)
   expect tab.is_checked(accent_switch)

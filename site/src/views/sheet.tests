@@ -1,6 +1,7 @@
 import test_tabs { BrowserTab, css, open_tab, wait }
 import ../audio/listener { Listener }
 import ../audio/speaker { Speaker }
+import ../helpers { accent_switch, marked_bar }
 
 with test_tabs, Speaker = Listener {}
 
@@ -11,10 +12,6 @@ fn written(tab: BrowserTab) -> List<Text> {
     names.size,
     i => "{numbers[i]} {names[i]}: {tab.name_of(css(".sheet li:nth-child({i + 1}) svg"))}",
   )
-}
-
-fn marked(tab: BrowserTab) -> List<Text> {
-  tab.texts(css(".sheet [aria-current=true] .bar-number"))
 }
 
 test "the whole lap is written out, with each bar's number, name and clacks" {
@@ -62,7 +59,7 @@ test "the mark is on bar 1 until the engine clacks, and then follows the sound r
   // The front axle is heard at 8, 40 and 76 feet, after 0.95, 3.68 and 6.74 seconds.
   for (ms, bar) in [(0, "1"), (500, "1"), (3150, "1"), (100, "2"), (2950, "2"), (100, "1")] {
     wait(Duration.from_ms(ms))
-    expect marked(tab) == [bar]
+    expect marked_bar(tab) == [bar]
   }
 }
 
@@ -74,9 +71,9 @@ test "a change just after the lap has come round leaves the mark on the last bar
   // The nose is 4 feet into the second lap, and the sound is a foot behind it.
   wait(6s)
   tab.click("Add a rail")
-  expect marked(tab) == ["3"]
+  expect marked_bar(tab) == ["3"]
   wait(600ms)
-  expect marked(tab) == ["1"]
+  expect marked_bar(tab) == ["1"]
 }
 
 const largest = "/?ride=summit8.quarry8.coast8.forest8.summit8.quarry8.prairie8.quarry8-150-diner-diner-diner-diner-diner"
@@ -90,8 +87,6 @@ test "the longest tune is all there on a phone, and nothing scrolls sideways" {
   expect tab.is_disabled("Add a section")
   expect not tab.overflows_horizontally(css("html, .panel, .sheet li, .sections, .rails"))
 }
-
-const accent_switch = "Accent the downbeat"
 
 // Expects just one mark in each bar, round the dot of this vehicle that's this far across.
 fn expect_accents(tab: BrowserTab, dots: [(Text, Int)]) {

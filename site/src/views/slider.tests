@@ -1,20 +1,12 @@
 import random
-import test_tabs { BrowserTab, css, open_blank_tab, wait }
+import test_tabs { BrowserTab, css, wait }
 import ../audio/listener { Listener }
 import ../audio/speaker { Speaker }
+import ../helpers { open_on }
 
 with test_tabs, Speaker = Listener {}
 
 const opening = "/?ride=prairie-20-boxcar"
-
-fn open_on_phone() -> BrowserTab {
-  tab = open_blank_tab()
-  tab.add_touch_screen()
-  tab.resize(390, 800)
-  tab.visit(opening)
-  tab.set_frame_rate(4)
-  tab
-}
 
 fn scrolled(tab: BrowserTab) -> F64 { -tab.bounding_box(css("html")).y }
 
@@ -27,7 +19,7 @@ fn expect_untouched(tab: BrowserTab) {
 test "a swipe up from the throttle or the train scrolls the page, and a tap there sets it" {
   set_time_limit(120s)
   (slider, share, setting) = each(("Throttle", 0.85, "7"), ("Seat", 0.8, "65"))
-  tab = open_on_phone()
+  tab = open_on(:phone, opening, frame_rate: 4)
   box = tab.bounding_box(slider)
   (x, y) = (share * box.width, box.height - 10.0)
   tab.finger_down(slider, x, y)
@@ -48,7 +40,7 @@ const sliders = ["Seat", "Throttle"]
 test "no swipe that scrolls sets a slider, even for a moment, wherever it starts" {
   set_time_limit(5m)
   slider = each(sliders)
-  tab = open_on_phone()
+  tab = open_on(:phone, opening, frame_rate: 4)
   expect tab.count(css("input[type=range]")) == sliders.size
   box = tab.bounding_box(slider)
 
@@ -72,7 +64,7 @@ test "no swipe that scrolls sets a slider, even for a moment, wherever it starts
 test "a second finger that lands on a slider during a scroll doesn't set it" {
   set_time_limit(120s)
   slider = each(sliders)
-  tab = open_on_phone()
+  tab = open_on(:phone, opening, frame_rate: 4)
   tab.finger_down(css("#feel"), 20.0, 20.0)
   tab.finger_move(css("#feel"), 20.0, -20.0)
   tab.finger_down(slider, 0.9 * tab.bounding_box(slider).width, 20.0, finger: 2)
@@ -85,7 +77,7 @@ test "a second finger that lands on a slider during a scroll doesn't set it" {
 test "after a swipe, a sideways drag, the mouse and the keys each set a slider at once" {
   set_time_limit(120s)
   (slider, middle, next) = each(("Throttle", "4", "1"), ("Seat", "40", "21"))
-  tab = open_on_phone()
+  tab = open_on(:phone, opening, frame_rate: 4)
   width = tab.bounding_box(slider).width
   tab.finger_down(slider, 0.9 * width, 10.0)
   tab.finger_move(slider, 0.9 * width, -50.0)

@@ -1,7 +1,8 @@
 import random
-import test_tabs { BrowserTab, css, open_blank_tab, wait }
+import test_tabs { BrowserTab, css, wait }
 import ../audio/listener { Listener }
 import ../audio/speaker { Speaker }
+import ../helpers { Device, Point, middle, open_on }
 import ../rules/link
 import ../rules/route { Route, Section, max_rails, max_sections }
 import ../rules/setup { Setup }
@@ -11,34 +12,7 @@ import ../rules/train { Train, max_cars }
 
 with test_tabs, Speaker = Listener {}
 
-// A tall window may have too little page to scroll, and the tallest has none.
-table Device   | width: Int | height: Int | is_touched: Bool {
-  small_phone  | 360        | 800         | true
-  phone        | 390        | 800         | true
-  large_phone  | 412        | 800         | true
-  desk         | 1366       | 768         | false
-  tablet       | 820        | 1180        | true
-  small_desk   | 1000       | 700         | false
-  tall_desk    | 1920       | 1400        | false
-  tallest_desk | 1400       | 2400        | false
-}
-
-fn open_on(device: Device, address: Str) -> BrowserTab {
-  tab = open_blank_tab()
-  if device.is_touched { tab.add_touch_screen() }
-  tab.resize(device.width, device.height)
-  tab.visit(address)
-  tab.set_frame_rate(1)
-  tab
-}
-
-// A place in the window, which stays where it is whatever the page does.
-data Spot { x: F64, y: F64 }
-
-fn middle_of(tab: BrowserTab, target: Str) -> Spot {
-  box = tab.bounding_box(target)
-  Spot { x: box.x + box.width / 2.0, y: box.y + box.height / 2.0 }
-}
+fn middle_of(tab: BrowserTab, target: Str) -> Point { middle(tab.bounding_box(target)) }
 
 // Brings the target's middle to this height in the window, or as near as the page scrolls.
 fn scroll(tab: BrowserTab, target: Str, to: F64) {
@@ -47,7 +21,7 @@ fn scroll(tab: BrowserTab, target: Str, to: F64) {
 }
 
 // Presses whatever is at the spot, and lets a second pass.
-fn press(tab: BrowserTab, device: Device, spot: Spot) {
+fn press(tab: BrowserTab, device: Device, spot: Point) {
   page = tab.bounding_box(css("html"))
   if device.is_touched {
     tab.finger_down(css("html"), spot.x - page.x, spot.y - page.y)
@@ -66,7 +40,7 @@ const two_trains = "/?ride=prairie4.coast4-20-boxcar&other=coast-7-hopper-diner"
 test "two presses on My other train bring back the tune that was showing" {
   set_time_limit(120s)
   (device, height) = each((Device.desk, 640.0), (Device.phone, 400.0))
-  tab = open_on(device, two_trains)
+  tab = open_on(device, two_trains, frame_rate: 1)
   scroll(tab, "My other train", height)
   spot = middle_of(tab, "My other train")
   expect spot.y.is_near(height, 1.0)
@@ -78,7 +52,7 @@ test "two presses on My other train bring back the tune that was showing" {
 
 test "a double click on My other train swaps twice" {
   set_time_limit(120s)
-  tab = open_on(:desk, two_trains)
+  tab = open_on(:desk, two_trains, frame_rate: 1)
   scroll(tab, "My other train", 640.0)
   tab.double_click("My other train")
   expect tab.address() == two_trains
@@ -87,7 +61,7 @@ test "a double click on My other train swaps twice" {
 test "four taps on Coach couple four coaches" {
   set_time_limit(120s)
   device = each(Device.small_phone, Device.phone, Device.large_phone)
-  tab = open_on(device, "/?ride=prairie-20-boxcar")
+  tab = open_on(device, "/?ride=prairie-20-boxcar", frame_rate: 1)
   scroll(tab, "Couple Coach", 400.0)
   spot = middle_of(tab, "Couple Coach")
   for _ in 0..4 { press(tab, device, spot) }
@@ -97,7 +71,7 @@ test "four taps on Coach couple four coaches" {
 
 test "two taps on Waltz end on the waltz" {
   set_time_limit(120s)
-  tab = open_on(:phone, "/?ride=prairie4.coast4-20-boxcar")
+  tab = open_on(:phone, "/?ride=prairie4.coast4-20-boxcar", frame_rate: 1)
   scroll(tab, "Hear Waltz", 400.0)
   spot = middle_of(tab, "Hear Waltz")
   for _ in 0..2 { press(tab, :phone, spot) }
@@ -131,7 +105,7 @@ fn draw_buttons(edit rng: random.Rng) -> List<Text> {
 test "a button that's pressed stays put and uncovered, for any setups, window and scrolling" {
   set_time_limit(5m)
   device = each(Device.all)
-  tab = open_on(device, "/")
+  tab = open_on(device, "/", frame_rate: 1)
   var rng = random.new(u64(Int(device)))
   for height in [45, device.height / 2, device.height - 45] {
     tab.visit("/?ride={draw_setup(edit rng)}&other={draw_setup(edit rng)}")
@@ -154,7 +128,7 @@ test "a button that's pressed stays put and uncovered, for any setups, window an
 test "the list of cars stays put as they're uncoupled, down to the last" {
   set_time_limit(120s)
   device = each(Device.phone, Device.desk)
-  tab = open_on(device, "/?ride=quarry-20-diner-diner-diner-diner")
+  tab = open_on(device, "/?ride=quarry-20-diner-diner-diner-diner", frame_rate: 1)
   scroll(tab, "Uncouple car 1, Diner", 400.0)
   for _ in 0..4 {
     top = tab.bounding_box(css(".consist")).y
@@ -168,7 +142,7 @@ test "the list of cars stays put as they're uncoupled, down to the last" {
 test "the notice of a new stamp doesn't take a press that's meant for the button under it" {
   set_time_limit(120s)
   device = each(Device.phone, Device.desk)
-  tab = open_on(device, "/?ride=prairie-20-boxcar")
+  tab = open_on(device, "/?ride=prairie-20-boxcar", frame_rate: 1)
   scroll(tab, "Couple Caboose", 45.0)
   spot = middle_of(tab, "Couple Caboose")
   press(tab, device, spot)

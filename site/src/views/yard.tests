@@ -1,7 +1,8 @@
 import random
-import test_tabs { BrowserTab, css, open_blank_tab, open_tab, wait }
+import test_tabs { BrowserTab, css, open_tab, wait }
 import ../audio/listener { Listener }
 import ../audio/speaker { Speaker }
+import ../helpers { car_handle, open_on, stamped }
 import ../rules/stock { Car }
 
 with test_tabs, Speaker = Listener {}
@@ -71,16 +72,12 @@ test "a car that's dragged past two others leaves them in order" {
   expect tab.texts(css(".coupled")) == ["Tanker", "Boxcar", "Ore car"]
 }
 
-fn handle(number: Int) -> Text {
-  css(".consist li:nth-child({number}) button:not([aria-label^=Uncouple])")
-}
-
 test "a car that's moved past its twin by keyboard is the one that's then uncoupled" {
   tab = open_tab("/?ride=prairie-20-boxcar-boxcar-tanker")
-  tab.focus(handle(1))
+  tab.focus(car_handle(1))
   for key in ["space", "right", "right", "space"] { tab.press(key) }
 
-  expect tab.address() == "/?ride=prairie-20-boxcar-tanker-boxcar" and tab.is_focused(handle(3))
+  expect tab.address() == "/?ride=prairie-20-boxcar-tanker-boxcar" and tab.is_focused(car_handle(3))
   for key in ["tab", "enter"] { tab.press(key) }
 
   expect tab.address() == "/?ride=prairie-20-boxcar-tanker"
@@ -98,7 +95,7 @@ test "the keys stay with the car that they moved, through any moves, couplings a
     }
 
     (from, to) = (rng.below(5), rng.below(5))
-    tab.press_in(handle(from + 1), "space")
+    tab.press_in(car_handle(from + 1), "space")
     for _ in 0..(to - from).abs() {
       tab.press(if to > from { "right" } else { "left" })
     }
@@ -106,7 +103,7 @@ test "the keys stay with the car that they moved, through any moves, couplings a
     tab.press("space")
     moved = cars.remove(from)
     cars.insert(to, moved)
-    expect tab.is_focused(handle(to + 1))
+    expect tab.is_focused(car_handle(to + 1))
 
     // No other car takes over the focus from one that has gone.
     if rng.below(2) == 0 {
@@ -122,7 +119,6 @@ test "the keys stay with the car that they moved, through any moves, couplings a
 
 fn sections(tab: BrowserTab) -> List<Text> { tab.texts(css(".section")) }
 fn selected(tab: BrowserTab) -> Text { tab.name_of(css(".section[aria-pressed=true]")) }
-fn stamped(tab: BrowserTab) -> List<Text> { tab.texts(css(".ticket.found strong")) }
 
 test "a section is added and given its track, and forecasts and stamps go by the selected one" {
   tab = open_tab("/?ride=prairie-20-boxcar")
@@ -194,10 +190,7 @@ test "a route is laid by keyboard, and a section keeps the focus as it passes it
 }
 
 test "a route is laid by touch" {
-  tab = open_blank_tab()
-  tab.add_touch_screen()
-  tab.resize(390, 800)
-  tab.visit("/?ride=prairie4.coast2-20-boxcar")
+  tab = open_on(:phone, "/?ride=prairie4.coast2-20-boxcar")
   for label in [
     "Section 2, Coast, 2 rails",
     "Add a section",
