@@ -12,6 +12,9 @@ pub Listener is Speaker {
   fn hiss(self) {}
 }
 
+// Every hit that the speaker has been given in this test.
+pub fn heard() -> List<Hit> { Speaker.play.calls.flat_map(call => call.args.hits) }
+
 // A listener whose sound the browser stops at one moment, and won't start again before another.
 pub data Interrupted { from: Moment, until: Moment, was_restarted: Bool = false }
 

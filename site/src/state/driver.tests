@@ -1,32 +1,30 @@
 import test_tabs { BrowserTab, css, open_tab, wait }
-import ../audio/listener { Listener, interrupted }
+import ../audio/listener { Listener, heard, interrupted }
 import ../audio/speaker { Hit }
 import ../helpers { accent_switch, marked_bar }
-import ../rules/route
+import ./rides { feet_gone, ms_to_go, offset_of, offsets_heard, set_off, speed_and_place }
 
 with test_tabs, Speaker = Listener {}
 
-fn heard() -> List<Hit> { Speaker.play.calls.flat_map(call => call.args.hits) }
-
 // The shuffle's clacks are 16, 8, 16 and 8 feet apart. The train takes 70 feet to reach the sixth
 // notch's speed, so the gaps are timed from the sixth clack, which is at 72.
-fn expect_shuffle(hits: [Hit], feet_a_second: F64) {
+fn expect_shuffle(hits: [Hit], notch: Notch) {
   expect hits.size >= 8
   for i, hit in hits {
     expect hit.vehicle == if i % 2 == 0 { :engine } else { :boxcar }
     if i <= 5 { continue }
-    feet = if i % 2 == 0 { 8.0 } else { 16.0 }
-    expect (F64(hit.time - hits[i - 1].time) - 1000.0 * feet / feet_a_second).abs() < 1.0
+    feet = if i % 2 == 0 { 8 } else { 16 }
+    expect (F64(hit.time - hits[i - 1].time) - ms_to_go(feet, notch)).abs() < 1.0
   }
 }
 
 test "the speaker gets the same shuffle at each steady speed, however often frames come" {
-  (digit, feet_a_second) = each((3, 35.2), (6, 70.4))
+  digit = each(3, 6)
   tab = open_tab("/")
   tab.set_frame_rate(each(13, 60))
   tab.press("{digit}")
   wait(5s)
-  expect_shuffle(heard(), feet_a_second)
+  expect_shuffle(heard(), digit)
 }
 
 test "a page that keeps stalling neither drops clacks nor bunches them" {
@@ -34,7 +32,7 @@ test "a page that keeps stalling neither drops clacks nor bunches them" {
   tab.set_frame_rate(2)
   tab.press("3")
   wait(25s)
-  expect_shuffle(heard(), 35.2)
+  expect_shuffle(heard(), 3)
   expect Speaker.play.calls.all(call => call.args.hits.size == 1)
 }
 
@@ -49,7 +47,7 @@ test "the beat goes on while the tab is hidden" {
 
   // Pulling away costs half a second, so the nose has gone 190 feet. The 16th clack is at 192.
   expect heard().size == 15
-  expect_shuffle(heard(), 35.2)
+  expect_shuffle(heard(), 3)
 }
 
 test "stopping and starting repeats no clack, and skips none" {
@@ -135,9 +133,9 @@ test "at full speed every axle of the longest train is heard, however many a fra
   steady = crossings_of_five_diners(rail, 126).size
   for i, hit in hits {
     expect hit.vehicle == if due[i].offset < 40 { :engine } else { :diner }
-    expect hit.volume.is_near(32.0 / F64(32 + due[i].offset), 0.0001)
+    expect offset_of(hit) == due[i].offset
     if i < steady { continue }
-    ms = F64(due[i].foot - due[steady].foot) / 0.0938667
+    ms = ms_to_go(due[i].foot - due[steady].foot, 8)
     expect (F64(hit.time - hits[steady].time) - ms).abs() < 1.0
   }
 }
@@ -163,10 +161,6 @@ test "time spent standing gives the train no head start" {
   expect heard().size == 1
 }
 
-fn speed_and_place(tab: BrowserTab) -> (List<Text>, Text?) {
-  (tab.texts(css("#speed")), tab.attribute(css("#rails"), "transform"))
-}
-
 test "a waiting train keeps its place and speed, and then obeys the controls that were set"
     with Speaker = interrupted(2s, 5s) {
   tab = open_tab("/")
@@ -185,11 +179,6 @@ test "a waiting train keeps its place and speed, and then obeys the controls tha
     == [0.7272, 0.3809, 0.7272, 0.5333, 0.7272, 0.3809, 0.7272, 0.5333]
 }
 
-// The axles of an engine and a boxcar, told apart by their volume from a seat at the nose.
-fn offsets_heard() -> List<Int> {
-  heard().map(hit => (32.0 / hit.volume - 32.0).round().to_int() else -1)
-}
-
 test "each axle clacks on the joints that are really under it, lap after lap" {
   set_time_limit(120s)
   (digit, time) = each((2, 40s), (8, 12s))
@@ -202,19 +191,13 @@ test "each axle clacks on the joints that are really under it, lap after lap" {
 
   // The train is at its speed by the 16th clack, which is 192 feet along.
   feet = [200, 216, 224, 240, 264, 264, 288, 304, 328, 328, 352, 368, 392, 392, 416, 432, 456, 456]
-  ms_a_foot = 1000.0 * 15.0 / F64(22 * 8 * digit)
   for i, foot in feet {
-    expect F64(heard()[16 + i].time - heard()[16].time).is_near(F64(foot - 200) * ms_a_foot, 1.0)
+    expect F64(heard()[16 + i].time - heard()[16].time).is_near(ms_to_go(foot - 200, digit), 1.0)
   }
 }
 
 // At the fourth notch, the nose is at 46.93 feet for each second, less 31.3 for pulling away.
-fn set_off_on_two_tracks() -> BrowserTab {
-  tab = open_tab("/?ride=prairie4.coast4-0-boxcar")
-  tab.set_frame_rate(20)
-  tab.press("4")
-  tab
-}
+fn set_off_on_two_tracks() -> BrowserTab { set_off("prairie4.coast4-0-boxcar", 4) }
 
 test "an example and a swap keep the nose's distance into the lap, less whole laps" {
   set_time_limit(120s)
@@ -234,11 +217,8 @@ test "an example and a swap keep the nose's distance into the lap, less whole la
 fn next_clacks(time: Duration) -> List<(Int, Int)> {
   before = heard().size
   wait(time)
-  (hits, offsets) = (heard()[before..], offsets_heard()[before..])
-  List.filled_by(
-    hits.size,
-    i => (offsets[i], ((hits[i].time - hits[0].time) * 4693 + 50_000) / 100_000),
-  )
+  hits = heard()[before..]
+  hits.map(hit => (offset_of(hit), feet_gone(hit, 4, since: hits[0].time)))
 }
 
 test "a section that's cut short in the second lap leaves the nose as far into the lap" {
@@ -295,65 +275,46 @@ test "from the top puts a standing train back too, and leaves an example an exam
   expect speed_and_place(tab) == start and tab.is_enabled("Back to my train")
 }
 
-fn set_off_accented(link: Str, notch: Notch) -> BrowserTab {
-  tab = open_tab("/?ride={link}")
-  tab.set_frame_rate(20)
-  tab.click(accent_switch)
-  tab.press("{notch}")
-  tab
-}
+fn feet_heard(notch: Int) -> List<Int> { heard().map(hit => feet_gone(hit, notch)) }
 
-// How far a train had gone at each hit, if it pulled away in this notch and stayed in it.
-fn feet_gone(hits: [Hit], notch: Notch) -> List<Int> {
-  var replay = Ride {}
-  hits.map(hit => {
-    _ = replay.advance(hit.time - replay.time, Controls { notch }, [], route.plain(:prairie))
-    replay.foot()
-  })
-}
-
-// Each accented clack of such a ride: how far the train had gone, and the axle's offset.
-fn accents(notch: Notch, seat: Int = 0) -> List<(Int, Int)> {
-  hits = heard().filter(hit => hit.is_accented)
-  feet = feet_gone(hits, notch)
-  List.filled_by(hits.size, i => (feet[i], seat + feet_from_seat(hits[i])))
-}
-
-fn feet_from_seat(hit: Hit) -> Int {
-  (64.0 * hit.pan / (1.0 - hit.pan.abs())).round().to_int() else panic("a pan is less than 1")
+// Each accented clack so far: how far the train had gone, and the axle's offset.
+fn accents(notch: Int, seat: Int = 0) -> List<(Int, Int)> {
+  heard()
+    .filter(hit => hit.is_accented)
+    .map(hit => (feet_gone(hit, notch), offset_of(hit, seat: seat)))
 }
 
 test "the switch accents a shuffle's downbeats at any speed, and leaves its clacks as they were" {
   (digit, time) = each((2, 5s), (8, 2550ms))
-  tab = set_off_accented("prairie-0-boxcar", digit)
+  tab = set_off("prairie-0-boxcar", digit, is_accented: true)
   wait(time)
-  expect feet_gone(heard(), digit) == [8, 24, 32, 48, 56, 72, 80, 96, 104]
+  expect feet_heard(digit) == [8, 24, 32, 48, 56, 72, 80, 96, 104]
   expect offsets_heard() == [8, 72, 32, 48, 8, 72, 32, 48, 8]
   expect accents(digit) == [(8, 8), (56, 8), (104, 8)]
   expect tab.texts(css("#feel")) == ["Shuffle"]
 }
 
 test "a tresillo's accents are the boxcar's, and not the two clacks that land together" {
-  _ = set_off_accented("coast-44-boxcar", 4)
+  _ = set_off("coast-44-boxcar", 4, is_accented: true)
   wait(4600ms)
-  expect feet_gone(heard(), 4)[..3] == [8, 8, 32]
+  expect feet_heard(4)[..3] == [8, 8, 32]
   expect accents(4, seat: 44) == [(48, 48), (112, 48), (176, 48)]
 }
 
 test "a bar with no name is accented from the engine, until the switch is turned off" {
   is_turned_off = each(false, true)
-  tab = set_off_accented("forest-0-boxcar", 4)
+  tab = set_off("forest-0-boxcar", 4, is_accented: true)
 
   // The nose is at 60 feet.
   wait(1950ms)
   if is_turned_off { tab.click(accent_switch) }
   wait(550ms)
-  expect feet_gone(heard(), 4) == [8, 12, 32, 36, 44, 48, 68, 72, 80, 84]
+  expect feet_heard(4) == [8, 12, 32, 36, 44, 48, 68, 72, 80, 84]
   expect accents(4) == [(8, 8), (44, 8), (80, 8)][..if is_turned_off { 2 } else { 3 }]
 }
 
 test "the switch takes effect at speed, and makes no sound of its own" {
-  tab = set_off_on_two_tracks()
+  tab = set_off("prairie4.coast4-0-boxcar", 4)
 
   // The nose is at 53 feet, just short of the second bar.
   wait(1800ms)
@@ -367,34 +328,34 @@ test "the switch takes effect at speed, and makes no sound of its own" {
 
 test "the accent moves from bar to bar, on every lap, and isn't shared with another axle" {
   set_time_limit(120s)
-  _ = set_off_accented("prairie4.coast4-0-boxcar", 8)
+  _ = set_off("prairie4.coast4-0-boxcar", 8, is_accented: true)
   wait(10_900ms)
   lap = [(8, 8), (56, 8), (104, 8), (152, 8), (200, 8), (304, 48), (368, 48), (432, 48)]
   expect accents(8) == lap + lap.map(((feet, offset)) => (feet + 448, offset))
 }
 
 test "in a fill, just one of the downbeat axle's clacks is accented" {
-  _ = set_off_accented("forest1.prairie2-0-tanker-caboose-ore", 4)
+  _ = set_off("forest1.prairie2-0-tanker-caboose-ore", 4, is_accented: true)
 
   // The third bar is from 92 to 140 feet, and the axle that's 96 feet back clacks twice in it.
   wait(3600ms)
-  expect feet_gone(heard().filter(hit => feet_from_seat(hit) == 96), 4) == [48, 96, 132]
+  expect heard().filter(hit => offset_of(hit) == 96).map(hit => feet_gone(hit, 4)) == [48, 96, 132]
   expect accents(4).filter(((gone, _)) => gone >= 92) == [(96, 96)]
 }
 
 test "a clack before the engine's first is accented if it's the last bar's downbeat" {
-  tab = set_off_accented("prairie2.forest4-0-coach", 1)
+  tab = set_off("prairie2.forest4-0-coach", 1, is_accented: true)
 
   // The last bar's downbeat is 30 feet into its 36, and the engine first clacks at 8 feet.
   wait(700ms)
   expect accents(1) == [(2, 74)]
   tab.click("From the top")
   wait(500ms)
-  expect accents(1).map(((_, offset)) => offset) == [74, 74]
+  expect heard().filter(hit => hit.is_accented).map(hit => offset_of(hit)) == [74, 74]
 }
 
 test "the accents follow a change of cars, and a change of route" {
-  tab = set_off_accented("prairie-0-boxcar", 4)
+  tab = set_off("prairie-0-boxcar", 4, is_accented: true)
 
   // The nose is at 53 feet, and then at 147.
   wait(1800ms)

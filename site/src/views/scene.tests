@@ -1,5 +1,5 @@
 import test_tabs { BrowserTab, css, open_tab, wait }
-import ../audio/listener { Listener }
+import ../audio/listener { Listener, heard }
 import ../audio/speaker { Speaker }
 import ../helpers { playhead }
 
@@ -44,8 +44,7 @@ test "moving the seat moves the accent, and leaves the feel" {
   expect tab.attribute(css("#note-72"), "r") == "15" and tab.texts(css("#feel")) == ["Shuffle"]
   tab.press("4")
   wait(1800ms)
-  volumes = Speaker.play.calls.flat_map(call => call.args.hits).map(hit => hit.volume)
-  expect volumes == [0.3333, 1.0, 0.4444, 0.5714]
+  expect heard().map(hit => hit.volume) == [0.3333, 1.0, 0.4444, 0.5714]
 }
 
 test "the seat goes to the tail of the longest train, and stays there on another track" {
