@@ -90,10 +90,32 @@ test "an address with &mine= opens an example, and leads back to the player's tr
   expect tab.address() == "/?ride=coast-7-hopper" and tab.is_disabled("Back to my train")
 }
 
+const warning = "That link's train couldn't be read, so here's a shuffle instead."
+
 test "a damaged link says so, and opens the usual train" {
   tab = open_tab("/?ride=coast-7-zeppelin")
-  expect tab.is_visible("That link's train couldn't be read, so here's a shuffle instead.")
+  expect tab.is_visible(warning)
   expect tab.texts(css("#feel")) == ["Shuffle"]
+}
+
+test "a seat that's off the train is moved, and a damaged second setup dropped, with no warning" {
+  (opened, kept) =
+    each(("coast-999-ore", "coast-60-ore"), ("coast-7-hopper&mine=coast-7-hop", "coast-7-hopper"))
+  tab = open_tab("/?ride={opened}")
+  expect tab.address() == "/?ride={kept}" and not tab.is_visible(warning)
+  expect tab.is_disabled("Back to my train")
+}
+
+test "a damaged link keeps the setup that's aside" {
+  tab = open_tab("/?ride=coast-7-zeppelin&other=summit-30-ore")
+  expect tab.is_visible(warning) and way_back(tab) == ["My other train"]
+  expect tab.address() == "/?ride=prairie-20-boxcar&other=summit-30-ore"
+}
+
+test "an address with both &mine= and &other= keeps just the first" {
+  tab = open_tab("/?ride=summit-30-ore&mine=coast-7-hopper&other=quarry-20")
+  expect tab.address() == "/?ride=summit-30-ore&mine=coast-7-hopper"
+  expect way_back(tab) == ["Back to my train"]
 }
 
 type Move = couple | uncouple | switch_track | change_seat | hear_example | go_back
@@ -236,7 +258,6 @@ test "the route is set aside, reloaded, swapped and copied with the cars and the
 }
 
 test "a lone section of four rails is written as its track, and a damaged route says so" {
-  warning = "That link's train couldn't be read, so here's a shuffle instead."
   tab = open_tab("/?ride=prairie4-20-boxcar")
   expect tab.address() == "/?ride=prairie-20-boxcar" and not tab.is_visible(warning)
   for laid in [

@@ -34,6 +34,11 @@ test "the whole lap is written out, with each bar's number, name and clacks" {
   expect tab.texts(css(".sheet li strong")) == ["Shuffle", "Shuffle", "Shuffle", "Shuffle"]
 }
 
+test "a lap of one rail is one bar" {
+  tab = open_tab("/?ride=quarry1-20")
+  expect tab.texts(css("#feel, #lap")) == ["Heartbeat", "A lap is 32 ft, with 2 clacks in 1 bar."]
+}
+
 test "each clack has a dot of its vehicle's color, and none hides another" {
   tab = open_tab("/?ride=summit1.quarry2-20-boxcar")
   expect tab.count(css(".sheet circle")) == 12

@@ -58,6 +58,21 @@ test "a double click on My other train swaps twice" {
   expect tab.address() == two_trains
 }
 
+fn gap_above_book(tab: BrowserTab) -> F64 {
+  tune = tab.bounding_box(css(".sheet"))
+  tab.bounding_box(css(".book")).y - (tune.y + tune.height)
+}
+
+test "in a window that's too tall to scroll, a gap keeps the button still until the next press" {
+  set_time_limit(120s)
+  tab = open_on(:tallest_desk, two_trains, frame_rate: 1)
+  (spot, gap) = (middle_of(tab, "My other train"), gap_above_book(tab))
+  press(tab, :tallest_desk, spot)
+  expect middle_of(tab, "My other train").y.is_near(spot.y, 1.0) and gap_above_book(tab) > gap + 1.0
+  press(tab, :tallest_desk, spot)
+  expect middle_of(tab, "My other train") == spot and gap_above_book(tab) == gap
+}
+
 test "four taps on Coach couple four coaches" {
   set_time_limit(120s)
   device = each(Device.small_phone, Device.phone, Device.large_phone)

@@ -117,6 +117,14 @@ test "the keys stay with the car that they moved, through any moves, couplings a
   }
 }
 
+test "Enter twice uncouples just one car, and leaves the focus on the box round the cars" {
+  tab = open_tab("/?ride=prairie-20-boxcar-boxcar-tanker")
+  tab.focus("Uncouple car 1, Boxcar")
+  for _ in 0..2 { tab.press("enter") }
+
+  expect tab.address() == "/?ride=prairie-20-boxcar-tanker" and tab.is_focused(css(".consist"))
+}
+
 fn sections(tab: BrowserTab) -> List<Text> { tab.texts(css(".section")) }
 fn selected(tab: BrowserTab) -> Text { tab.name_of(css(".section[aria-pressed=true]")) }
 
@@ -140,6 +148,16 @@ test "a section is added and given its track, and forecasts and stamps go by the
   tab.click("Section 2, Coast, 4 rails")
   tab.click("Couple Hopper")
   expect stamped(tab) == ["Tresillo", "Cinquillo"]
+}
+
+test "the selected section's track earns a stamp though no bar has that name, and isn't the scene's" {
+  tab = open_tab("/?ride=quarry1.prairie2-20-boxcar")
+  tab.click("Section 2, Prairie, 2 rails")
+  tab.click("Couple Tanker")
+  expect tab.texts(css(".sheet li strong")) == ["No name", "No name", "No name"]
+  expect tab.texts(css("#legend"))[0].starts_with("5 clacks in this 32 ft bar")
+  expect tab.count(css(".landscape.quarry")) == 1
+  expect tab.texts(css("[aria-label^=Prairie] small")) == ["Swing"] and stamped(tab) == ["Swing"]
 }
 
 test "nothing else that's done to a route earns a stamp" {
@@ -187,6 +205,14 @@ test "a route is laid by keyboard, and a section keeps the focus as it passes it
   tab.press_in("Add a rail", "enter")
   tab.press_in("Remove section 1", "enter")
   expect tab.address() == "/?ride=coast2.prairie5-20-boxcar"
+}
+
+test "Enter twice removes two sections, since the focus stays in the place of one that has gone" {
+  tab = open_tab("/?ride=quarry1.forest2.coast3-20-boxcar")
+  tab.press_in("Remove section 1", "enter")
+  expect tab.address() == "/?ride=forest2.coast3-20-boxcar" and tab.is_focused("Remove section 1")
+  tab.press("enter")
+  expect tab.address() == "/?ride=coast3-20-boxcar"
 }
 
 test "a route is laid by touch" {
