@@ -5,20 +5,20 @@ import widgets/toasts
 import ../rules/link
 import ./depot
 
-live written = link.write(depot.chosen)
+live showing_link = link.write(depot.setups.showing)
 
 // This is read as the page opens, before the address is written over.
 var was_link_damaged = router.query("ride") is some(text) and link.parse(text) is none
 
 task follow_train {
-  restart on depot.chosen.train, depot.chosen.route, depot.setups.aside, depot.setups.is_example
+  restart on depot.train, depot.route, depot.setups.aside, depot.setups.is_example
 
   write_address()
 }
 
 // Browsers limit how often an address may change, and dragging the seat would pass that limit.
 task follow_seat {
-  restart on depot.chosen.seat
+  restart on depot.seat
 
   await sleep(400ms)
   write_address()
@@ -29,9 +29,9 @@ task follow_seat {
 fn write_address() {
   match depot.setups.aside {
     some(own) if depot.setups.is_example =>
-      router.replace("?ride={@written}&mine={link.write(own)}")
-    some(other) => router.replace("?ride={@written}&other={link.write(other)}")
-    none => router.replace("?ride={@written}")
+      router.replace("?ride={@showing_link}&mine={link.write(own)}")
+    some(other) => router.replace("?ride={@showing_link}&other={link.write(other)}")
+    none => router.replace("?ride={@showing_link}")
   }
 }
 
@@ -44,7 +44,7 @@ task report_damaged_link {
 pub action copy_link() {
   skip if running
 
-  if await Clipboard.write("{window.origin}{window.location.pathname}?ride={@written}") {
+  if await Clipboard.write("{window.origin}{window.location.pathname}?ride={@showing_link}") {
     toasts.show("Copied a link to this train.", kind: :success)
   } else {
     toasts.show("This browser wouldn't copy it. The address bar has the same link.", kind: :warning)

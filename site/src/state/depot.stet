@@ -18,32 +18,32 @@ import ./stamps
 pub var setups = read_address()
 var selected: Size = 0
 
-pub live chosen = @setups.showing
+// The parts of the setup that's showing. Read them here, since whatever reads `setups` is worked
+// out again each time that the seat is dragged, and the tune is slow to write.
+pub live train = @setups.showing.train
+pub live route = @setups.showing.route
+pub live seat = @setups.showing.seat
 
-// These stand between the setup and the tune, so that dragging the seat doesn't write it out again.
-pub live consist = @chosen.train
-pub live laid = @chosen.route
-
-pub live planned = Plan { route: @laid, selected: @selected }
-pub live track = @planned.section().track
-pub live axles = @consist.axles()
-pub live bars = tune.write(@consist, @laid)
+pub live planned = Plan { route: @route, selected: @selected }
+pub live selected_track = @planned.section().track
+pub live axles = @train.axles()
+pub live bars = tune.write(@train, @route)
 
 pub fn couple(car: Car) {
-  if @chosen.train.coupled(car) is some(longer) { set_train(longer) }
+  if @train.coupled(car) is some(longer) { set_train(longer) }
 }
 
-pub fn uncouple(index: Size) { set_train(@chosen.train.uncoupled(index)) }
-pub fn shunt(from: Size, to: Size) { set_train(@chosen.train.shunted(from, to)) }
-pub fn sit_at(seat: Int) { @setups.sit_at(seat) }
+pub fn uncouple(index: Size) { set_train(@train.uncoupled(index)) }
+pub fn shunt(from: Size, to: Size) { set_train(@train.shunted(from, to)) }
+pub fn sit_at(feet: Int) { @setups.sit_at(feet) }
 
 pub fn switch_to(next: Track) {
-  if next == @track { return }
+  if next == @selected_track { return }
   lay(@planned.with_track(next))
   earn_stamp()
 }
 
-pub fn select(index: Size) { lay(Plan { route: @laid, selected: index }) }
+pub fn select(index: Size) { lay(Plan { route: @route, selected: index }) }
 pub fn set_rails(rails: RailCount) { lay(@planned.with_rails(rails)) }
 pub fn add_section() { lay(@planned.with_copy()) }
 pub fn remove_section(index: Size) { lay(@planned.without(index)) }
@@ -68,13 +68,13 @@ fn read_address() -> Roster {
 fn from_address(name: Str) -> Setup? { link.parse(try router.query(name)) }
 
 fn set_train(next: Train) {
-  if next == @consist { return }
-  rearrange(@chosen.with_train(next))
+  if next == @train { return }
+  rearrange(@setups.showing.with_train(next))
   earn_stamp()
 }
 
 fn lay(next: Plan) {
-  rearrange(@chosen.with_route(next.route))
+  rearrange(@setups.showing.with_route(next.route))
   @selected = next.selected
 }
 
@@ -82,12 +82,12 @@ fn rearrange(next: Setup) { change((edit roster) => roster.rearrange(next)) }
 
 // It goes by the selected section's track, as if that were the whole route.
 fn earn_stamp() {
-  if naming.name_feel(@consist, @track) is some(fit) { stamps.award(fit.pattern.feel) }
+  if naming.name_feel(@train, @selected_track) is some(fit) { stamps.award(fit.pattern.feel) }
 }
 
 // Whatever may bring another route goes through here, so that the nose keeps its place in the lap.
 fn change(step: fn(edit Roster)) {
-  before = copy @chosen.route
+  before = copy @route
   step(edit @setups)
-  driver.change_route(before, @chosen.route)
+  driver.change_route(before, @route)
 }

@@ -105,8 +105,14 @@ fn catch_up() {
   now = read_clock()
   step = Speaker.allow(min(now - @clock_ms, longest_step_ms), @journey.time)
   @clock_ms = now
-  clacks =
-    playing.play_stretch(edit @journey, step, @controls, depot.chosen, depot.bars, @is_accenting)
+  clacks = playing.play_stretch(
+    edit @journey,
+    step,
+    @controls,
+    depot.setups.showing,
+    depot.bars,
+    @is_accenting,
+  )
   update_pictures(clacks)
 }
 
@@ -114,7 +120,7 @@ fn update_pictures(clacks: [Clack]) {
   now = @journey
   for clack in clacks {
     offset = depot.axles[clack.axle].offset
-    foot = tune.playing_at(depot.laid, clack.joint + offset).feet
+    foot = tune.playing_at(depot.route, clack.joint + offset).feet
     @flashes.push(Flash { offset, foot, time: clack.time })
   }
 

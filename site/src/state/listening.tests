@@ -1,5 +1,5 @@
-// For the tests that listen to a ride. This works out which axle was heard, and where the train was,
-// with its own arithmetic and none of the page's.
+// For the tests that listen to a ride. This works out which axle was heard, and where the train
+// was, with its own arithmetic and none of the page's.
 import test_tabs { BrowserTab, css, open_tab }
 import ../audio/listener { heard }
 import ../audio/speaker { Hit }

@@ -7,7 +7,7 @@ import ./driver
 // The last whole foot that the pictures show the nose to have reached.
 pub live nose = driver.place.floor().to_int() else panic("no ride is that long")
 
-live spot = tune.playing_at(depot.laid, @nose)
+live spot = tune.playing_at(depot.route, @nose)
 
 // The bar that's playing, and how many feet of it have been played.
 pub live index = @spot.index

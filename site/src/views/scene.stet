@@ -13,8 +13,8 @@ import ./vehicles
 const margin = 120
 
 pub view Scene() {
-  live length = depot.chosen.train.length()
-  live names = depot.chosen.train.units().map(unit => unit.vehicle.label).join(", ")
+  live length = depot.train.length()
+  live names = depot.train.units().map(unit => unit.vehicle.label).join(", ")
 
   <section class="scene" aria-label="The line">
     <Landscape track={position.playing.track} travel={driver.travel}/>
@@ -26,7 +26,7 @@ pub view Scene() {
       <svg viewBox="0 -18 {@length} 23" role="img" aria-label="A train: {@names}">
         <Line length={@length}/>
         <path class="headlight" d="M1.5 -10.2L-50 -15V0H-36L1.5 -9z"/>
-        for unit in depot.chosen.train.units() key unit.number {
+        for unit in depot.train.units() key unit.number {
           <g class="unit" transform="translate({unit.front} 0)">
             <vehicles.Drawing vehicle={unit.vehicle} travel={driver.travel}/>
           </g>
@@ -47,12 +47,12 @@ pub view Scene() {
 
 // The track is drawn from the last joint that the nose has passed, and slides on until the next.
 view Line(length: Int) {
-  live passed = position.nose - depot.laid.locate(position.nose).feet
+  live passed = position.nose - depot.route.locate(position.nose).feet
   live start = -margin - 2 * longest_rail
   live end = length + margin + longest_rail
   live joints = List
     .filled_by(@end - @start, feet => @start + feet)
-    .filter(x => depot.laid.has_joint_at(@passed - x))
+    .filter(x => depot.route.has_joint_at(@passed - x))
 
   <linearGradient id="beam">
     <stop stop-color="#ffe9a300"/><stop offset="1" stop-color="#ffe9a399"/>
@@ -79,17 +79,19 @@ view Sparks() {
 
 // An invisible slider lies along the train, so the seat moves by a click, a drag or the arrow keys.
 view Seat(length: Int) {
-  live seat = depot.chosen.seat
-
   <Slider
     class="seats"
     aria-label="Seat"
-    aria-valuetext="{depot.chosen.seated_unit().vehicle.label}, {@seat} ft from the front"
+    aria-valuetext="{depot.setups.showing.seated_unit().vehicle.label}, {depot.seat} ft from the front"
     max={length}
-    setting={@seat}
+    setting={depot.seat}
     on.set={depot.sit_at(value)}
   />
-  <div class="seat" style.left="{(F64(@seat * 100) / F64(length)).round_to(2)}%" aria-hidden="true">
+  <div
+    class="seat"
+    style.left="{(F64(depot.seat * 100) / F64(length)).round_to(2)}%"
+    aria-hidden="true"
+  >
     <Icon name={icons.chevron_left}/>"Your seat"<Icon name={icons.chevron_right}/>
   </div>
 }

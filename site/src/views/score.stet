@@ -18,7 +18,7 @@ const lanes_top = 24.0
 const lanes_height = 204.0
 
 pub view Score() {
-  live is_varied = not depot.laid.has_one_track()
+  live is_varied = not depot.route.has_one_track()
   live which = if @is_varied { "this" } else { "each" }
 
   // A screen reader would talk over the tune if it read out each bar's name.
@@ -71,7 +71,7 @@ fn describe_miss(fit: Fit) -> Text {
 }
 
 view WrittenBar() {
-  live units = depot.consist.units()
+  live units = depot.train.units()
   live heights = @units.map(
     unit => max(lanes_height / F64(@units.size), F64(lanes.least_height(depot.bars, unit.number)))
   )
@@ -144,7 +144,7 @@ view Lane(unit: Unit, top: F64, height: F64) {
           class.lit={driver.is_lit(dot.note)}
           cx={dot.tick}
           cy={dot.drop}
-          r={lanes.radius(depot.chosen.seat, dot.note).round_to(1)}
+          r={lanes.radius(depot.seat, dot.note).round_to(1)}
         />
       }
     }

@@ -18,7 +18,7 @@ pub view Sheet() {
     <header>
       <h2>"The tune"</h2>
       <p id="lap">
-        "A lap is {depot.laid.lap().with_commas()} ft, with {@clacks.with_commas()} clacks in "
+        "A lap is {depot.route.lap().with_commas()} ft, with {@clacks.with_commas()} clacks in "
         "{depot.bars.size.with_noun("bar", "bars")}."
         if driver.is_accenting { " A diamond marks each downbeat." }
       </p>

@@ -31,7 +31,7 @@ data Coupled { index: Size, car: Car, tag: Int }
 
 view Consist() {
   var tags = new_tags(max_cars)
-  live cars = depot.chosen.train.cars
+  live cars = depot.train.cars
   live rows =
     List.filled_by(@cars.size, index => Coupled { index, car: @cars[index], tag: @tags[index] })
 
@@ -78,7 +78,7 @@ view Consist() {
 }
 
 view Sidings() {
-  live is_full = depot.chosen.train.cars.size == max_cars
+  live is_full = depot.train.cars.size == max_cars
 
   <div>
     <header>
@@ -103,8 +103,8 @@ view Sidings() {
             <vehicles.Drawing vehicle={car}/>
           </svg>
           <strong>{car.label}</strong>
-          if depot.chosen.train.coupled(car) is some(longer) {
-            <Forecast train={longer} track={depot.track}/>
+          if depot.train.coupled(car) is some(longer) {
+            <Forecast train={longer} track={depot.selected_track}/>
           } else {
             <small>"no room"</small>
           }
@@ -118,7 +118,7 @@ data Laid { index: Size, section: Section, tag: Int }
 
 view Sections() {
   var tags = new_tags(max_sections)
-  live sections = depot.laid.sections
+  live sections = depot.route.sections
   live rows = List.filled_by(@sections.size, index => Laid {
     index,
     section: @sections[index],
@@ -187,11 +187,11 @@ view Tracks() {
         <button
           class="plain choice"
           aria-label="{track.label}, {track.rail} ft rails"
-          aria-pressed={track == depot.track}
+          aria-pressed={track == depot.selected_track}
           on.click={depot.switch_to(track)}
         >
           <strong>"{track.label} " <span>"{track.rail} ft"</span></strong>
-          <Forecast train={depot.chosen.train} track={track}/>
+          <Forecast train={depot.train} track={track}/>
         </button>
       }
     </div>
