@@ -2,7 +2,7 @@
 import icons { Icon }
 import ../rules/track { longest_rail }
 import ../state/depot
-import ../state/driver
+import ../state/flashes
 import ../state/hands
 import ../state/position
 import ./landscape { Landscape }
@@ -17,7 +17,7 @@ pub view Scene() {
   live names = depot.train.units().map(unit => unit.vehicle.label).join(", ")
 
   <section class="scene" aria-label="The line">
-    <Landscape track={position.playing.track} travel={driver.travel}/>
+    <Landscape track={position.playing.track} travel={position.travel}/>
     <header>
       <h1>"Rail Joint Shuffle"</h1>
       <p>"Every axle is a drumstick. Couple cars, pick a seat, and drive."</p>
@@ -28,7 +28,7 @@ pub view Scene() {
         <path class="headlight" d="M1.5 -10.2L-50 -15V0H-36L1.5 -9z"/>
         for unit in depot.train.units() key unit.number {
           <g class="unit" transform="translate({unit.front} 0)">
-            <vehicles.Drawing vehicle={unit.vehicle} travel={driver.travel}/>
+            <vehicles.Drawing vehicle={unit.vehicle} travel={position.travel}/>
           </g>
         }
         <Sparks/>
@@ -47,7 +47,7 @@ pub view Scene() {
 
 // The track is drawn from the last joint that the nose has passed, and slides on until the next.
 view Line(length: Int) {
-  live passed = position.nose - depot.route.locate(position.nose).feet
+  live passed = position.nose_foot - depot.route.locate(position.nose_foot).feet
   live start = -margin - 2 * longest_rail
   live end = length + margin + longest_rail
   live joints = List
@@ -58,7 +58,7 @@ view Line(length: Int) {
     <stop stop-color="#ffe9a300"/><stop offset="1" stop-color="#ffe9a399"/>
   </linearGradient>
   <rect class="ballast" x={@start} y="1.2" width={@end - @start} height="20"/>
-  <g id="rails" transform="translate({(driver.place - F64(@passed)).round_to(2)} 0)">
+  <g id="rails" transform="translate({(position.nose - F64(@passed)).round_to(2)} 0)">
     <path class="ties" d="M{@start} 1.3H{@end}"/>
     for index, joint in @joints key index {
       next = @joints.get(index + 1) else @end
@@ -70,7 +70,7 @@ view Line(length: Int) {
 
 view Sparks() {
   for axle in depot.axles key axle.offset {
-    glow = driver.glow(axle.offset)
+    glow = flashes.glow(axle.offset)
     if glow > 0.0 {
       <circle class="spark" cx={axle.offset} cy="-1.8" r={4.2 - 2.2 * glow} opacity={glow}/>
     }

@@ -7,6 +7,7 @@ import ../rules/train { Unit }
 import ../state/address
 import ../state/depot
 import ../state/driver
+import ../state/flashes
 import ../state/position
 import ./staff { FreeStaff, Staff }
 
@@ -108,7 +109,7 @@ view WrittenBar() {
 view Playhead(bottom: F64) {
   live bars = (position.played - F64(position.written.downbeat)) / F64(position.playing.track.rail)
 
-  if driver.travel > 0.0 {
+  if position.travel > 0.0 {
     <rect
       class="playhead"
       x={@bars.floor_mod(1.0) * bar_width}
@@ -141,7 +142,7 @@ view Lane(unit: Unit, top: F64, height: F64) {
       for repeat, dot in @dots.filter(dot => dot.note.axle == axle) key repeat {
         <circle
           id={if repeat == 0 { "note-{axle.offset}" } else { "note-{axle.offset}-{repeat}" }}
-          class.lit={driver.is_lit(dot.note)}
+          class.lit={flashes.is_lit(dot.note)}
           cx={dot.tick}
           cy={dot.drop}
           r={lanes.radius(depot.seat, dot.note).round_to(1)}
