@@ -1,5 +1,5 @@
 // Where the large bar's dots go in their vehicles' lanes. It's drawn one unit wide for each tick.
-import ./bar { Bar, Tick }
+import ./grid { Grid, Tick }
 import ./seat
 import ./tune { Note, TuneBar }
 
@@ -17,12 +17,14 @@ pub fn radius(place: Size, note: Note) -> F64 {
 
 // The dots of the unit with this number.
 pub fn dots(bar: TuneBar, unit: Int) -> List<Dot> {
-  // Each of its clacks has one, at its own place in the bar.
+  // Each of its clacks has one, at its own place in the bar. The grid is spelled out here, so that
+  // a slip in `bar.grid` would be caught.
   spec clacks = bar.notes.filter(note => note.axle.unit == unit)
   claim result.size == clacks.size
   claim every index, dot in result {
     dot.note == clacks[index]
-      and dot.tick == Bar { track: bar.track, downbeat: bar.downbeat.foot }.tick_of(dot.note.foot)
+      and dot.tick
+        == Grid { track: bar.track, downbeat_foot: bar.downbeat.foot }.tick_of(dot.note.foot)
   }
 
   // None hides any part of another.
@@ -32,9 +34,9 @@ pub fn dots(bar: TuneBar, unit: Int) -> List<Dot> {
     }
   }
 
-  written = Bar { track: bar.track, downbeat: bar.downbeat.foot }
+  grid = bar.grid()
   notes = bar.notes.filter(note => note.axle.unit == unit)
-  ticks = notes.map(note => written.tick_of(note.foot))
+  ticks = notes.map(note => grid.tick_of(note.foot))
   drops = spread(ticks)
   List.filled_by(notes.size, i => Dot { note: notes[i], tick: ticks[i], drop: drops[i] })
 }

@@ -1,7 +1,7 @@
 // Names a bar's rhythm by the closest stored pattern. A loop has no first note of its own, so any
 // clack may be the downbeat. Here a clack is how many feet the train has gone when it sounds, from
 // any one starting place.
-import ./bar { Bar, Tick, ticks_per_bar }
+import ./grid { Grid, Tick, ticks_per_bar }
 import ./patterns { Pattern }
 import ./track { Track }
 import ./train { Train }
@@ -9,8 +9,8 @@ import ./train { Train }
 // A pattern is too far off if it misses by more than a thirty-second of the bar.
 pub const tolerance = ticks_per_bar / 32
 
-// `downbeat` is the clack that plays the pattern's first note, and `miss` is in ticks.
-pub data Fit { pattern: Pattern, downbeat: Size, miss: Int }
+// The clack at `downbeat_foot` plays the pattern's first note, and `miss` is in ticks.
+pub data Fit { pattern: Pattern, downbeat_foot: Size, miss: Int }
 
 // The name on a route that has no other track. There each axle clacks once in every bar, as it
 // meets the joint that the nose met `offset` feet before.
@@ -47,12 +47,12 @@ fn closest_fit(stored: [Pattern], clacks: [Size], track: Track) -> Fit? {
     has_earliest_pattern(fit, stored, clacks, track) and has_earliest_downbeat(fit, clacks, track)
   }
 
-  turns = clacks.map(downbeat => ticks_of(clacks, Bar { track, downbeat }))
+  turns = clacks.map(downbeat_foot => ticks_of(clacks, Grid { track, downbeat_foot }))
   var best: Fit? = none
   for pattern in stored {
-    for index, downbeat in clacks {
+    for index, downbeat_foot in clacks {
       miss = distance_under(miss_to_beat(best), turns[index], pattern.notes)
-      if miss < miss_to_beat(best) { best = Fit { pattern, downbeat, miss } }
+      if miss < miss_to_beat(best) { best = Fit { pattern, downbeat_foot, miss } }
     }
   }
 
@@ -61,11 +61,11 @@ fn closest_fit(stored: [Pattern], clacks: [Size], track: Track) -> Fit? {
 
 fn miss_to_beat(best: Fit?) -> Int { best?.miss else (tolerance + 1) }
 
-fn ticks_of(clacks: [Size], bar: Bar) -> List<Tick> {
+fn ticks_of(clacks: [Size], grid: Grid) -> List<Tick> {
   claim result.size == clacks.size
-  claim every index, clack in clacks { result[index] == bar.tick_of(clack) }
+  claim every index, clack in clacks { result[index] == grid.tick_of(clack) }
 
-  clacks.map(clack => bar.tick_of(clack))
+  clacks.map(clack => grid.tick_of(clack))
 }
 
 // The distance, or the limit if that's less. One stray clack rules most patterns out, which keeps a
@@ -125,15 +125,15 @@ spec fn is_near(tick: Tick, others: [Tick], reach: Int) -> Bool {
   }
 }
 
-fn miss_of(pattern: Pattern, clacks: [Size], track: Track, downbeat: Size) -> Int {
-  distance(ticks_of(clacks, Bar { track, downbeat }), pattern.notes)
+fn miss_of(pattern: Pattern, clacks: [Size], track: Track, downbeat_foot: Size) -> Int {
+  distance(ticks_of(clacks, Grid { track, downbeat_foot }), pattern.notes)
 }
 
 // Whether the fit is a true one, and is near enough.
 spec fn is_true_fit(fit: Fit, stored: [Pattern], clacks: [Size], track: Track) -> Bool {
   stored.has(fit.pattern)
-    and (any clack in clacks { clack == fit.downbeat })
-    and fit.miss == miss_of(fit.pattern, clacks, track, fit.downbeat)
+    and (any clack in clacks { clack == fit.downbeat_foot })
+    and fit.miss == miss_of(fit.pattern, clacks, track, fit.downbeat_foot)
     and fit.miss * 32 <= ticks_per_bar
 }
 
@@ -162,45 +162,45 @@ spec fn has_earliest_pattern(fit: Fit, stored: [Pattern], clacks: [Size], track:
 // Whether the fit's pattern is further off from every clack that's listed before its downbeat.
 spec fn has_earliest_downbeat(fit: Fit, clacks: [Size], track: Track) -> Bool {
   any place in 0..clacks.size {
-    clacks[place] == fit.downbeat and every earlier in 0..place {
+    clacks[place] == fit.downbeat_foot and every earlier in 0..place {
       miss_of(fit.pattern, clacks, track, clacks[earlier]) > fit.miss
     }
   }
 }
 
 spec fn is_played_by(fit: Fit, clacks: [Size], track: Track) -> Bool {
-  ticks = ticks_of(clacks, Bar { track, downbeat: fit.downbeat })
+  ticks = ticks_of(clacks, Grid { track, downbeat_foot: fit.downbeat_foot })
   reach = ticks_per_bar / 32
   are_near(ticks, fit.pattern.notes, reach) and are_near(fit.pattern.notes, ticks, reach)
 }
 
 // Two trains that clack out the same loop have the same name, wherever each one's bar is begun, and
 // even if their rails differ.
-pub proof fn same_loop_has_same_name(one: Train, one_bar: Bar, other: Train, other_bar: Bar) {
-  require is_within(one.offsets(), one_bar, other.offsets(), other_bar)
-  require is_within(other.offsets(), other_bar, one.offsets(), one_bar)
-  claim name_feel(one, one_bar.track)?.pattern == name_feel(other, other_bar.track)?.pattern
+pub proof fn same_loop_has_same_name(one: Train, one_grid: Grid, other: Train, other_grid: Grid) {
+  require is_within(one.offsets(), one_grid, other.offsets(), other_grid)
+  require is_within(other.offsets(), other_grid, one.offsets(), one_grid)
+  claim name_feel(one, one_grid.track)?.pattern == name_feel(other, other_grid.track)?.pattern
 
   prove every pattern in patterns.stored {
-    can_match(pattern, one.offsets(), one_bar.track, other.offsets(), other_bar.track)
-      and can_match(pattern, other.offsets(), other_bar.track, one.offsets(), one_bar.track)
+    can_match(pattern, one.offsets(), one_grid.track, other.offsets(), other_grid.track)
+      and can_match(pattern, other.offsets(), other_grid.track, one.offsets(), one_grid.track)
   } by {
-    same_loop_has_same_misses(pattern, one.offsets(), one_bar, other.offsets(), other_bar)
+    same_loop_has_same_misses(pattern, one.offsets(), one_grid, other.offsets(), other_grid)
 
     // With it both ways, each pattern is as close to one train as to the other, so the same one is
     // the earliest of the closest.
-    same_loop_has_same_misses(pattern, other.offsets(), other_bar, one.offsets(), one_bar)
+    same_loop_has_same_misses(pattern, other.offsets(), other_grid, one.offsets(), one_grid)
   }
 
-  spec name = name_feel(one, one_bar.track)
-  spec other_name = name_feel(other, other_bar.track)
+  spec name = name_feel(one, one_grid.track)
+  spec other_name = name_feel(other, other_grid.track)
   prove name?.miss == other_name?.miss
 }
 
 // Whether one of the others is at each place in the bar where one of the clacks is.
-spec fn is_within(clacks: [Size], bar: Bar, others: [Size], other_bar: Bar) -> Bool {
+spec fn is_within(clacks: [Size], grid: Grid, others: [Size], other_grid: Grid) -> Bool {
   every clack in clacks {
-    any other in others { bar.tick_of(clack) == other_bar.tick_of(other) }
+    any other in others { grid.tick_of(clack) == other_grid.tick_of(other) }
   }
 }
 
@@ -222,27 +222,27 @@ spec fn can_match(
 proof fn same_loop_has_same_misses(
   pattern: Pattern,
   clacks: [Size],
-  bar: Bar,
+  grid: Grid,
   others: [Size],
-  other_bar: Bar,
+  other_grid: Grid,
 ) {
-  require is_within(clacks, bar, others, other_bar), is_within(others, other_bar, clacks, bar)
-  claim can_match(pattern, clacks, bar.track, others, other_bar.track)
+  require is_within(clacks, grid, others, other_grid), is_within(others, other_grid, clacks, grid)
+  claim can_match(pattern, clacks, grid.track, others, other_grid.track)
 
   prove every clack in clacks {
     every other in others {
-      if bar.tick_of(clack) == other_bar.tick_of(other) {
-        miss_of(pattern, clacks, bar.track, clack)
-          == miss_of(pattern, others, other_bar.track, other)
+      if grid.tick_of(clack) == other_grid.tick_of(other) {
+        miss_of(pattern, clacks, grid.track, clack)
+          == miss_of(pattern, others, other_grid.track, other)
       }
     }
   } by {
-    if bar.tick_of(clack) == other_bar.tick_of(other) {
-      downbeat_turns_bar(clacks, bar, clack)
-      downbeat_turns_bar(others, other_bar, other)
+    if grid.tick_of(clack) == other_grid.tick_of(other) {
+      downbeat_turns_grid(clacks, grid, clack)
+      downbeat_turns_grid(others, other_grid, other)
       same_ticks_are_as_far(
-        ticks_of(clacks, Bar { ..bar, downbeat: clack }),
-        ticks_of(others, Bar { ..other_bar, downbeat: other }),
+        ticks_of(clacks, Grid { ..grid, downbeat_foot: clack }),
+        ticks_of(others, Grid { ..other_grid, downbeat_foot: other }),
         pattern.notes,
       )
     }
@@ -250,10 +250,10 @@ proof fn same_loop_has_same_misses(
 }
 
 // Another downbeat moves every clack round the bar by the same number of ticks.
-proof fn downbeat_turns_bar(clacks: [Size], bar: Bar, downbeat: Size) {
+proof fn downbeat_turns_grid(clacks: [Size], grid: Grid, downbeat_foot: Size) {
   claim every clack in clacks {
-    Bar { ..bar, downbeat }.tick_of(clack)
-      == (bar.tick_of(clack) - bar.tick_of(downbeat)).floor_mod(ticks_per_bar)
+    Grid { ..grid, downbeat_foot }.tick_of(clack)
+      == (grid.tick_of(clack) - grid.tick_of(downbeat_foot)).floor_mod(ticks_per_bar)
   }
 }
 

@@ -140,7 +140,7 @@ fn model_gap(a: Int, b: Int) -> Int { min((a - b).floor_mod(parts), (b - a).floo
 pub fn expect_named_as_in_model(name: Fit?, offsets: [Int], rail: Int) {
   found = name.map(fit => Candidate {
     miss: fit.miss * parts / ticks_per_bar,
-    downbeat: fit.downbeat,
+    downbeat: fit.downbeat_foot,
     feel: fit.pattern.feel,
     text: fit.pattern.text,
   })

@@ -1,4 +1,4 @@
-import ./bar { ticks_per_bar }
+import ./grid { ticks_per_bar }
 import ./patterns
 
 fn values(text: Str) -> List<Value> { read_beat(text).notes.map(note => note.value) }

@@ -1,7 +1,7 @@
 // The stored patterns. Each is a whole bar, with a space between its beats. An x is a step that
 // sounds, and a dot is one that doesn't.
 import json { Json }
-import ./bar { Tick, ticks_per_bar }
+import ./grid { Tick, ticks_per_bar }
 
 // The pattern book shows the first of a feel's bars.
 pub table Feel | label: Str   | saying: Str                    | bars: List<Text> {

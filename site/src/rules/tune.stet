@@ -1,5 +1,6 @@
 // A whole lap, written out. Each rail makes one bar, which begins as the engine's front axle meets
 // that rail's joint.
+import ./grid { Grid }
 import ./naming { Fit }
 import ./ride { Clack }
 import ./route { Rail, Route, Spot }
@@ -15,6 +16,8 @@ pub data Note { axle: Axle, foot: Size }
 // The notes are in the order of their axles, from the nose, and one axle's are in order of time.
 // `downbeat` is the one of them that the bar is counted from.
 pub data TuneBar { track: Track, notes: List<Note>, fit: Fit?, downbeat: Note }
+
+pub fn TuneBar.grid(self) -> Grid { Grid { track: @track, downbeat_foot: @downbeat.foot } }
 
 pub fn write(train: Train, route: Route) -> List<TuneBar> {
   claim never panics
@@ -71,7 +74,12 @@ fn write_bar(axles: [Axle], route: Route, rail: Rail) -> TuneBar {
   prove times_written(notes, axles[0], 0) == 1
   prove notes.has(Note { axle: axles[0], foot: 0 })
   prove every axle in axles { axle == axles[0] or axle.offset > lead }
-  TuneBar { track: rail.track, notes, fit, downbeat: first_note_at(fit?.downbeat else 0, notes) }
+  TuneBar {
+    track: rail.track,
+    notes,
+    fit,
+    downbeat: first_note_at(fit?.downbeat_foot else 0, notes),
+  }
 }
 
 // Of the axles that land together, it's the note of the one that's nearest the nose.
@@ -140,8 +148,8 @@ spec fn has_its_notes(notes: [Note], axle: Axle, route: Route, rail: Rail) -> Bo
 spec fn has_its_downbeat(bar: TuneBar, front: Axle) -> Bool {
   bar.notes.has(bar.downbeat)
     and if bar.fit is some(fit) {
-      bar.downbeat.foot == fit.downbeat and every note in bar.notes {
-        if note.foot == fit.downbeat { bar.downbeat.axle.offset <= note.axle.offset }
+      bar.downbeat.foot == fit.downbeat_foot and every note in bar.notes {
+        if note.foot == fit.downbeat_foot { bar.downbeat.axle.offset <= note.axle.offset }
       }
     } else {
       bar.downbeat == Note { axle: front, foot: 0 }

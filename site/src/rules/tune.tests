@@ -34,7 +34,7 @@ test "in a fill an axle may clack several times, or never" {
   expect bars.map(summary) == ["no name: 0 0 8 24 32 40 64", "Heartbeat: 0 24", "Gallop: 0 8 24"]
   expect bars[0].notes.filter(note => note.axle.offset == 72).map(note => note.foot) == [0, 32, 64]
   expect bars[1].notes.all(note => note.axle.vehicle == :engine)
-  expect bars[2].fit?.downbeat == 8
+  expect bars[2].fit?.downbeat_foot == 8
 }
 
 test "a train may be more than twice as long as its lap" {
@@ -52,7 +52,7 @@ test "of two clacks of one axle that tie for the downbeat, the earlier wins" {
   // Four shuffles are 12 feet apart, and begin at 4, 16, 28 and 40.
   expect summary(bar) == "Shuffle: 0 0 4 12 16 24 24 28 36 40"
   expect bar.notes.filter(note => note.axle.offset == 96).map(note => note.foot) == [4, 40]
-  expect bar.fit?.downbeat == 4 and downbeat_of(bar) == (96, 4)
+  expect bar.fit?.downbeat_foot == 4 and downbeat_of(bar) == (96, 4)
 }
 
 test "a downbeat is one axle's clack, and is the engine's first in a bar with no name" {
@@ -70,8 +70,10 @@ test "a forecast is the name of every bar on a route of that track alone" (
   forecast = naming.name_feel(train, section.track)
   for bar in write(train, Route { sections: [section] }) {
     expect bar.notes.map(note => note.axle) == train.axles()
-    expect bar.fit
-      == forecast.map(fit => Fit { ..fit, downbeat: (fit.downbeat - lead) % section.track.rail })
+    expect bar.fit == forecast.map(fit => Fit {
+      ..fit,
+      downbeat_foot: (fit.downbeat_foot - lead) % section.track.rail,
+    })
   }
 }
 
@@ -119,7 +121,8 @@ fn expect_model_agrees(train: Train, route: Route) {
     expect bars[index].track.rail == feet and bars[index].notes == preferred
     naming.expect_named_as_in_model(bars[index].fit, preferred.map(note => Int(note.foot)), feet)
     expect bars[index].downbeat == match bars[index].fit {
-      some(fit) => notes.filter(note => note.foot == fit.downbeat).min_by(note => note.axle.offset)
+      some(fit) =>
+        notes.filter(note => note.foot == fit.downbeat_foot).min_by(note => note.axle.offset)
       none => Note { axle: train.axles()[0], foot: 0 }
     }
   }

@@ -1,7 +1,6 @@
 // Where the train is, as the player sees and hears it. That's a tenth of a second behind the
 // driver's journey, since the pictures lag the ride just as the sound does.
 import ../audio/timing
-import ../rules/bar { Bar }
 import ../rules/ride { Ride, specks_per_foot }
 import ../rules/tune
 import ./depot
@@ -23,8 +22,6 @@ live spot = tune.playing_at(depot.route, @nose_foot)
 pub live index = @spot.index
 pub live playing = depot.bars[@index]
 pub live played = F64(@spot.feet) + @nose - F64(@nose_foot)
-
-pub live written = Bar { track: @playing.track, downbeat: @playing.downbeat.foot }
 
 pub fn follow(journey: Ride) {
   // This overstates the lag while the train gathers speed, and it mustn't seem to roll backward.

@@ -1,6 +1,6 @@
 // The bar that's playing. The staff has the named pattern, and the lanes under it have every clack.
 import icons { Icon }
-import ../rules/bar { ticks_per_bar }
+import ../rules/grid { ticks_per_bar }
 import ../rules/lanes
 import ../rules/naming { Fit }
 import ../rules/train { Unit }
@@ -77,7 +77,8 @@ view WrittenBar() {
     unit => max(lanes_height / F64(@units.size), F64(lanes.least_height(depot.bars, unit.number)))
   )
   live bottom = lanes_top + @heights.sum()
-  live feet = position.playing.notes.map(note => position.written.foot_of(note.foot)).sorted()
+  live feet =
+    position.playing.notes.map(note => position.playing.grid().foot_of(note.foot)).sorted()
   live spoken_feet = @feet.map(foot => "{foot}").join(", ")
 
   <svg
@@ -91,7 +92,7 @@ view WrittenBar() {
       <Staff pattern={fit.pattern.text} width={bar_width}/>
     } else {
       <FreeStaff
-        places={position.playing.notes.map(note => F64(position.written.tick_of(note.foot)))}
+        places={position.playing.notes.map(note => F64(position.playing.grid().tick_of(note.foot)))}
         width={bar_width}
       />
     }
@@ -107,7 +108,8 @@ view WrittenBar() {
 }
 
 view Playhead(bottom: F64) {
-  live bars = (position.played - F64(position.written.downbeat)) / F64(position.playing.track.rail)
+  live bars =
+    (position.played - F64(position.playing.downbeat.foot)) / F64(position.playing.track.rail)
 
   if position.travel > 0.0 {
     <rect

@@ -98,7 +98,7 @@ test "any setup's bar is named and written out, with all its axles" (
   expect tab.texts(css("#feel")) == [named?.pattern.feel.label else "No name"]
 
   offsets = train.axles().map(axle => Int(axle.offset))
-  downbeat = named?.downbeat else 8
+  downbeat = named?.downbeat_foot else 8
   ticks = offsets.map(offset => (offset - downbeat).floor_mod(track.rail) * 576 / track.rail)
   expect tab.count(css(".lane circle")) == offsets.size
   expect dots(tab, "cx", offsets) == ticks.map(tick => "{tick}")
