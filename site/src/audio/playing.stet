@@ -5,7 +5,7 @@ import ../rules/seat
 import ../rules/setup { Setup }
 import ../rules/speed { Controls }
 import ../rules/train { Axle }
-import ../rules/tune { TuneBar }
+import ../rules/tune { Bar }
 import ./speaker { Hit, Speaker }
 
 // Lets time pass, sounds the clacks that it brings, and returns them for the pictures. While the
@@ -16,7 +16,7 @@ pub fn play_stretch(
   ms: Size,
   controls: Controls,
   chosen: Setup,
-  bars: [TuneBar],
+  bars: [Bar],
   is_accenting: Bool,
 ) -> List<Clack> {
   // The clacks are the chosen train's on the chosen route.

@@ -1,7 +1,7 @@
 // Where the large bar's dots go in their vehicles' lanes. It's drawn one unit wide for each tick.
 import ./grid { Grid, Tick }
 import ./seat
-import ./tune { Note, TuneBar }
+import ./tune { Bar, Note }
 
 // Two dots whose middles are this far apart don't touch, even with their outlines.
 const spacing = 32
@@ -16,7 +16,7 @@ pub fn radius(place: Size, note: Note) -> F64 {
 }
 
 // The dots of the unit with this number.
-pub fn dots(bar: TuneBar, unit: Int) -> List<Dot> {
+pub fn dots(bar: Bar, unit: Int) -> List<Dot> {
   // Each of its clacks has one, at its own place in the bar. The grid is spelled out here, so that
   // a slip in `bar.grid` would be caught.
   spec clacks = bar.notes.filter(note => note.axle.unit == unit)
@@ -78,7 +78,7 @@ fn are_close(a: Tick, b: Tick) -> Bool { (a - b).abs() < spacing }
 
 // How high a unit's lane has to be. That goes by the whole tune, so that the lanes keep still as it
 // plays.
-pub fn least_height(bars: [TuneBar], unit: Int) -> Int {
+pub fn least_height(bars: [Bar], unit: Int) -> Int {
   reach = bars.flat_map(bar => dots(bar, unit)).map(dot => dot.drop.abs()).max() else 0
   2 * reach + spacing + 2
 }

@@ -15,11 +15,11 @@ pub data Note { axle: Axle, foot: Size }
 
 // The notes are in the order of their axles, from the nose, and one axle's are in order of time.
 // `downbeat` is the one of them that the bar is counted from.
-pub data TuneBar { track: Track, notes: List<Note>, fit: Fit?, downbeat: Note }
+pub data Bar { track: Track, notes: List<Note>, fit: Fit?, downbeat: Note }
 
-pub fn TuneBar.grid(self) -> Grid { Grid { track: @track, downbeat_foot: @downbeat.foot } }
+pub fn Bar.grid(self) -> Grid { Grid { track: @track, downbeat_foot: @downbeat.foot } }
 
-pub fn write(train: Train, route: Route) -> List<TuneBar> {
+pub fn write(train: Train, route: Route) -> List<Bar> {
   claim never panics
   claim result.size == route.rails().size
   claim every index, rail in route.rails() { is_written(result[index], train.axles(), route, rail) }
@@ -36,7 +36,7 @@ pub fn write(train: Train, route: Route) -> List<TuneBar> {
   route.rails().map(rail => write_bar(axles, route, rail))
 }
 
-fn write_bar(axles: [Axle], route: Route, rail: Rail) -> TuneBar {
+fn write_bar(axles: [Axle], route: Route, rail: Rail) -> Bar {
   proved require every i in 1..axles.size { axles[i - 1].offset < axles[i].offset }
   proved require axles.size > 0 and axles[0].offset == lead and route.is_joint(rail.joint)
   claim is_written(result, axles, route, rail) and is_in_order(result.notes)
@@ -74,12 +74,7 @@ fn write_bar(axles: [Axle], route: Route, rail: Rail) -> TuneBar {
   prove times_written(notes, axles[0], 0) == 1
   prove notes.has(Note { axle: axles[0], foot: 0 })
   prove every axle in axles { axle == axles[0] or axle.offset > lead }
-  TuneBar {
-    track: rail.track,
-    notes,
-    fit,
-    downbeat: first_note_at(fit?.downbeat_foot else 0, notes),
-  }
+  Bar { track: rail.track, notes, fit, downbeat: first_note_at(fit?.downbeat_foot else 0, notes) }
 }
 
 // Of the axles that land together, it's the note of the one that's nearest the nose.
@@ -125,13 +120,13 @@ pub fn playing_at(route: Route, nose: Int) -> Spot {
 
 // Whether a clack of this axle, with the nose at this place, is its bar's downbeat. One that comes
 // before the engine's first is at the end of the last bar.
-pub fn is_downbeat(bars: [TuneBar], route: Route, axle: Axle, nose: Int) -> Bool {
+pub fn is_downbeat(bars: [Bar], route: Route, axle: Axle, nose: Int) -> Bool {
   spot = route.locate(nose - lead)
   bars[spot.index].downbeat == Note { axle, foot: spot.feet }
 }
 
 // Whether the bar has a note for each time that an axle is on a joint during it, and no others.
-spec fn is_written(bar: TuneBar, axles: [Axle], route: Route, rail: Rail) -> Bool {
+spec fn is_written(bar: Bar, axles: [Axle], route: Route, rail: Rail) -> Bool {
   bar.track == rail.track
     and (every note in bar.notes { axles.has(note.axle) and note.foot < rail.track.rail })
     and every axle in axles { has_its_notes(bar.notes, axle, route, rail) }
@@ -145,7 +140,7 @@ spec fn has_its_notes(notes: [Note], axle: Axle, route: Route, rail: Rail) -> Bo
 
 // Whether the downbeat is the clack that the bar is named from, and of those that land with it the
 // nearest to the nose. In a bar with no name, it's the front axle's, which begins the bar.
-spec fn has_its_downbeat(bar: TuneBar, front: Axle) -> Bool {
+spec fn has_its_downbeat(bar: Bar, front: Axle) -> Bool {
   bar.notes.has(bar.downbeat)
     and if bar.fit is some(fit) {
       bar.downbeat.foot == fit.downbeat_foot and every note in bar.notes {
@@ -207,7 +202,7 @@ proof fn whole_laps_are_dropped(lap: Int, laps: Int, place: Int) {
 // Throughout any bar of any lap, a clack is taken for a downbeat just if it's the one that the tune
 // has for that bar. The clacks before the engine's first are in lap -1.
 pub proof fn each_bar_has_one_downbeat(
-  bars: [TuneBar],
+  bars: [Bar],
   route: Route,
   lap: Int,
   index: Size,
@@ -232,7 +227,7 @@ pub proof fn each_bar_has_one_downbeat(
 
 // That clack sounds once, at any speed, in the stretch of the ride that reaches it.
 pub proof fn each_downbeat_sounds_once(
-  bars: [TuneBar],
+  bars: [Bar],
   train: Train,
   route: Route,
   clacks: [Clack],

@@ -4,13 +4,13 @@ fn laid(sections: [(Track, Int)]) -> Route {
   Route { sections: sections.map(((track, rails)) => Section { track, rails }) }
 }
 
-fn summary(bar: TuneBar) -> Text {
+fn summary(bar: Bar) -> Text {
   feet = bar.notes.map(note => note.foot).sorted().map(foot => "{foot}").join(" ")
   "{bar.fit?.pattern.feel.label else "no name"}: {feet}"
 }
 
 // The downbeat's axle, and its foot of the bar.
-fn downbeat_of(bar: TuneBar) -> (Int, Int) { (bar.downbeat.axle.offset, bar.downbeat.foot) }
+fn downbeat_of(bar: Bar) -> (Int, Int) { (bar.downbeat.axle.offset, bar.downbeat.foot) }
 
 const shuffle = Train { cars: [:boxcar] }
 

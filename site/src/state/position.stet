@@ -19,9 +19,9 @@ pub live nose_foot = @nose.floor().to_int() else panic("no ride is that long")
 live spot = tune.playing_at(depot.route, @nose_foot)
 
 // The bar that's playing, and how many feet of it have been played.
-pub live index = @spot.index
-pub live playing = depot.bars[@index]
-pub live played = F64(@spot.feet) + @nose - F64(@nose_foot)
+pub live bar_index = @spot.index
+pub live bar = depot.bars[@bar_index]
+pub live feet_played = F64(@spot.feet) + @nose - F64(@nose_foot)
 
 pub fn follow(journey: Ride) {
   // This overstates the lag while the train gathers speed, and it mustn't seem to roll backward.

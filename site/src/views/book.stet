@@ -34,7 +34,7 @@ view Ticket(feel: Feel) {
     class="plain ticket"
     class.found={@is_found}
     aria-label={if @is_found { "Hear {feel.label}, found" } else { "Hear {feel.label}" }}
-    aria-current={position.playing.fit?.pattern.feel == feel}
+    aria-current={position.bar.fit?.pattern.feel == feel}
     on.click={
       depot.borrow_example(feel)
       driver.get_going()

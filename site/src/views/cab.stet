@@ -54,7 +54,7 @@ view Throttle() {
 
 view Gauges() {
   live mph = F64(driver.journey.speed) / F64(one_mph)
-  live tempo = driver.journey.bars_a_minute(position.playing.track)
+  live tempo = driver.journey.bars_a_minute(position.bar.track)
 
   <dl class="gauges">
     <div><dt>"mph"</dt><dd id="speed">{@mph.to_fixed(0)}</dd></div>

@@ -32,11 +32,11 @@ test "another speed changes the tempo, and nothing in the written bar" {
   tab = open_tab("/")
   tab.press("3")
   wait(2s)
-  written = (tab.texts(css(".score")), tab.name_of(css(".score > svg")))
+  before = (tab.texts(css(".score")), tab.name_of(css(".score > svg")))
   tab.press("6")
   wait(2s)
   expect gauges(tab) == ["48", "88"] and tab.value("Throttle") == "6"
-  expect (tab.texts(css(".score")), tab.name_of(css(".score > svg"))) == written
+  expect (tab.texts(css(".score")), tab.name_of(css(".score > svg"))) == before
 }
 
 test "there's no ninth notch, and the browser keeps its own shortcuts" {

@@ -17,7 +17,7 @@ pub view Scene() {
   live names = depot.train.units().map(unit => unit.vehicle.label).join(", ")
 
   <section class="scene" aria-label="The line">
-    <Landscape track={position.playing.track} travel={position.travel}/>
+    <Landscape track={position.bar.track} travel={position.travel}/>
     <header>
       <h1>"Rail Joint Shuffle"</h1>
       <p>"Every axle is a drumstick. Couple cars, pick a seat, and drive."</p>

@@ -27,7 +27,7 @@ pub view Score() {
 
   <section class="score panel" class.varied={@is_varied} aria-label="The bar">
     <header role="status" aria-live={if @is_changing { "off" } else { "polite" }}>
-      if position.playing.fit is some(fit) {
+      if position.bar.fit is some(fit) {
         <h2 id="feel">{fit.pattern.feel.label}</h2>
         <q>{fit.pattern.feel.saying}</q>
         <p id="fit">{describe_miss(fit)}</p>
@@ -36,12 +36,12 @@ pub view Score() {
         <p id="fit">"Too far from every stored pattern"</p>
       }
     </header>
-    <WrittenBar/>
+    <LargeBar/>
     <AccentSwitch/>
     <footer>
       <p id="legend">
         <span>
-          "{position.playing.notes.size} clacks in {@which} {position.playing.track.rail} ft bar. "
+          "{position.bar.notes.size} clacks in {@which} {position.bar.track.rail} ft bar. "
         </span>
         "Each dot is a clack, and a larger one is louder from your seat."
       </p>
@@ -71,14 +71,13 @@ fn describe_miss(fit: Fit) -> Text {
   "Off by up to {(F64(fit.miss * 100) / F64(ticks_per_bar)).to_fixed(1)}% of the bar"
 }
 
-view WrittenBar() {
+view LargeBar() {
   live units = depot.train.units()
   live heights = @units.map(
     unit => max(lanes_height / F64(@units.size), F64(lanes.least_height(depot.bars, unit.number)))
   )
   live bottom = lanes_top + @heights.sum()
-  live feet =
-    position.playing.notes.map(note => position.playing.grid().foot_of(note.foot)).sorted()
+  live feet = position.bar.notes.map(note => position.bar.grid().foot_of(note.foot)).sorted()
   live spoken_feet = @feet.map(foot => "{foot}").join(", ")
 
   <svg
@@ -87,12 +86,12 @@ view WrittenBar() {
     aria-label="Clacks at {@spoken_feet} feet into the bar"
   >
     <Ruler bottom={@bottom}/>
-    if position.playing.fit is some(fit) {
+    if position.bar.fit is some(fit) {
       for note in fit.pattern.notes { <path class="guide" d="M{note} 10V{@bottom}"/> }
       <Staff pattern={fit.pattern.text} width={bar_width}/>
     } else {
       <FreeStaff
-        places={position.playing.notes.map(note => F64(position.playing.grid().tick_of(note.foot)))}
+        places={position.bar.notes.map(note => F64(position.bar.grid().tick_of(note.foot)))}
         width={bar_width}
       />
     }
@@ -109,7 +108,7 @@ view WrittenBar() {
 
 view Playhead(bottom: F64) {
   live bars =
-    (position.played - F64(position.playing.downbeat.foot)) / F64(position.playing.track.rail)
+    (position.feet_played - F64(position.bar.downbeat.foot)) / F64(position.bar.track.rail)
 
   if position.travel > 0.0 {
     <rect
@@ -123,7 +122,7 @@ view Playhead(bottom: F64) {
 }
 
 view Ruler(bottom: F64) {
-  live rail = position.playing.track.rail
+  live rail = position.bar.track.rail
 
   <g class="ruler">
     for foot in 0..=@rail {
@@ -135,7 +134,7 @@ view Ruler(bottom: F64) {
 }
 
 view Lane(unit: Unit, top: F64, height: F64) {
-  live dots = lanes.dots(position.playing, unit.number)
+  live dots = lanes.dots(position.bar, unit.number)
 
   <g class="lane paint-{unit.vehicle.name}" transform="translate(0 {top + height / 2.0})">
     <rect y={2.0 - height / 2.0} width={bar_width} height={height - 4.0} rx="4"/>

@@ -1,6 +1,6 @@
 // The whole lap, with each bar drawn from its beginning.
 import icons { Icon }
-import ../rules/tune { Note, TuneBar }
+import ../rules/tune { Bar, Note }
 import ../state/depot
 import ../state/driver
 import ../state/position
@@ -28,7 +28,7 @@ pub view Sheet() {
     </header>
     <ol>
       for index, bar in depot.bars key index {
-        <li aria-current={index == position.index}>
+        <li aria-current={index == position.bar_index}>
           <span class="bar-number">"{index + 1}"</span>
           <strong class.unnamed={bar.fit is none}>
             {bar.fit?.pattern.feel.label else "No name"}
@@ -42,7 +42,7 @@ pub view Sheet() {
 
 // Clacks that sound together are piled up, with the one that's nearest the nose at the bottom. So a
 // downbeat is always on the line.
-view Dots(bar: TuneBar, longest: Int) {
+view Dots(bar: Bar, longest: Int) {
   live feet = bar.notes.map(note => note.foot)
   live levels =
     List.filled_by(@feet.size, index => @feet[..index].count(foot => foot == @feet[index]))

@@ -5,7 +5,7 @@ import ../helpers { accent_switch, marked_bar }
 
 with test_tabs, Speaker = Listener {}
 
-fn written(tab: BrowserTab) -> List<Text> {
+fn bars_listed(tab: BrowserTab) -> List<Text> {
   numbers = tab.texts(css(".sheet .bar-number"))
   names = tab.texts(css(".sheet li strong"))
   List.filled_by(
@@ -17,7 +17,7 @@ fn written(tab: BrowserTab) -> List<Text> {
 test "the whole lap is written out, with each bar's number, name and clacks" {
   tab = open_tab("/?ride=prairie4.coast4-20-boxcar")
   expect tab.texts(css("#lap")) == ["A lap is 448 ft, with 32 clacks in 8 bars."]
-  expect written(tab) == [
+  expect bars_listed(tab) == [
     "1 Swing: Clacks at 0, 0, 24, 40 feet of 48",
     "2 Shuffle: Clacks at 0, 16, 24, 40 feet of 48",
     "3 Shuffle: Clacks at 0, 16, 24, 40 feet of 48",
@@ -105,20 +105,20 @@ fn expect_accents(tab: BrowserTab, dots: [(Text, Int)]) {
 
 test "while the switch is on, each bar's downbeat is marked, and nothing sounds" {
   tab = open_tab("/?ride=prairie4.coast4-20-boxcar")
-  unmarked = written(tab)
+  unmarked = bars_listed(tab)
   expect_accents(tab, [])
   tab.click(accent_switch)
 
   // A foot is 4.5 wide. In bar 1, the boxcar's dot is piled on the engine's.
   expect_accents(tab, List.filled(5, (Text("engine"), 0)) + List.filled(3, (Text("boxcar"), 180)))
-  expect written(tab)[0] == "{unmarked[0]}, with the engine's at 0 accented"
-  expect written(tab)[5] == "{unmarked[5]}, with the boxcar's at 40 accented"
+  expect bars_listed(tab)[0] == "{unmarked[0]}, with the engine's at 0 accented"
+  expect bars_listed(tab)[5] == "{unmarked[5]}, with the boxcar's at 40 accented"
   expect tab.texts(css("#lap"))[0].ends_with("8 bars. A diamond marks each downbeat.")
   wait(1s)
   expect Speaker.play.calls.is_empty()
   tab.click(accent_switch)
   expect_accents(tab, [])
-  expect written(tab) == unmarked
+  expect bars_listed(tab) == unmarked
 }
 
 test "the marks follow a change of cars" {
