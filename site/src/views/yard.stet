@@ -3,20 +3,12 @@ import icons { Icon }
 import extra/sortable { Sortable }
 import ../rules/naming
 import ../rules/route { Section, max_rails, max_sections }
-import ../rules/stock { Car }
+import ../rules/stock
 import ../rules/track { Track }
 import ../rules/train { Train, max_cars }
 import ../state/depot
+import ./rows { tagged_list }
 import ./vehicles
-
-// Two cars or sections may be just alike, so each row has a tag that moves with it and keeps the
-// focus. The tags that aren't in use come last.
-fn new_tags(count: Size) -> List<Int> { List.filled_by(count, index => Int(index)) }
-
-fn move_tag(edit tags: List<Int>, from: Size, to: Size) {
-  tag = tags.remove(from)
-  tags.insert(to, tag)
-}
 
 pub view Yard() {
   <section class="yard panel" aria-label="Yard">
@@ -27,21 +19,15 @@ pub view Yard() {
   </section>
 }
 
-data Coupled { index: Size, car: Car, tag: Int }
-
+// A car never changes its kind, so a row is known by that as well as its tag. An example or a swap
+// that brings another kind brings a new row.
 view Consist() {
-  var tags = new_tags(max_cars)
   live cars = depot.train.cars
-  live rows =
-    List.filled_by(@cars.size, index => Coupled { index, car: @cars[index], tag: @tags[index] })
+  live list = tagged_list(@cars, max_cars, on.move: depot.shunt(value.from, value.to))
 
-  fn move(from: Size, to: Size) {
-    move_tag(edit @tags, from, to)
-    depot.shunt(from, to)
-  }
-
+  // The focus mustn't pass to the next car, or a second Enter would uncouple that too.
   fn uncouple(index: Size) {
-    move_tag(edit @tags, index, max_cars - 1)
+    @list.retire(index)
     depot.uncouple(index)
   }
 
@@ -55,18 +41,18 @@ view Consist() {
     <div class="consist" tabindex="-1">
       if @cars.is_empty() { <p>"The engine is running light. Couple a car below."</p> }
       <Sortable
-        items={@rows}
-        id={coupled => (coupled.car, coupled.tag)}
-        name={coupled => "{coupled.car.label}"}
+        items={@list.rows}
+        id={coupled => (coupled.item, coupled.tag)}
+        name={coupled => "{coupled.item.label}"}
         label="Cars behind the engine"
         flow={:across}
-        on.move={move(value.from.index, value.to.index)}
+        on.move={@list.move(value.from.index, value.to.index)}
       >
         view row(coupled) {
-          <span class="coupled paint-{coupled.car.name}">{coupled.car.label}</span>
+          <span class="coupled paint-{coupled.item.name}">{coupled.item.label}</span>
           <button
             class="ghost icon small"
-            aria-label="Uncouple car {coupled.index + 1}, {coupled.car.label}"
+            aria-label="Uncouple car {coupled.index + 1}, {coupled.item.label}"
             on.click={uncouple(coupled.index)}
           >
             <Icon name={icons.x}/>
@@ -114,21 +100,12 @@ view Sidings() {
   </div>
 }
 
-data Laid { index: Size, section: Section, tag: Int }
-
+// A section's track and rails are changed in place, so a row is known by its tag alone. None is
+// retired, so the focus stays where a section was removed, and a second Enter removes the next.
 view Sections() {
-  var tags = new_tags(max_sections)
   live sections = depot.route.sections
-  live rows = List.filled_by(@sections.size, index => Laid {
-    index,
-    section: @sections[index],
-    tag: @tags[index],
-  })
-
-  fn move(from: Size, to: Size) {
-    move_tag(edit @tags, from, to)
-    depot.move_section(from, to)
-  }
+  live list =
+    tagged_list(@sections, max_sections, on.move: depot.move_section(value.from, value.to))
 
   <div>
     <header class="with-button">
@@ -142,21 +119,21 @@ view Sections() {
     </header>
     <div class="sections" tabindex="-1">
       <Sortable
-        items={@rows}
+        items={@list.rows}
         id={laid => laid.tag}
-        name={laid => describe(laid.section)}
+        name={laid => describe(laid.item)}
         label="Sections of the route"
         flow={:across}
-        on.move={move(value.from.index, value.to.index)}
+        on.move={@list.move(value.from.index, value.to.index)}
       >
         view row(laid) {
           <button
             class="plain section"
-            aria-label="Section {laid.index + 1}, {describe(laid.section)}"
+            aria-label="Section {laid.index + 1}, {describe(laid.item)}"
             aria-pressed={laid.index == depot.planned.selected}
             on.click={depot.select(laid.index)}
           >
-            "{laid.section.track.label} ×{laid.section.rails}"
+            "{laid.item.track.label} ×{laid.item.rails}"
           </button>
           <button
             class="ghost icon small"
