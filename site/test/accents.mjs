@@ -2,11 +2,8 @@
 // Drives the built page in Chromium, and checks how an accent sounds. A page test only sees that
 // the speaker was asked for one.
 import assert from "node:assert/strict"
-import { readFile } from "node:fs/promises"
 import { test } from "node:test"
-import { withSite } from "./support/chromium.mjs"
-
-const largest = "summit8.quarry8.coast8.forest8.summit8.quarry8.prairie8.quarry8-150-diner-diner-diner-diner-diner"
+import { largestLink, withPage } from "./support/page.mjs"
 
 // Links to rides that are the same on every run. Their seats go from the nose to the tail.
 function drawLinks(count) {
@@ -18,9 +15,7 @@ function drawLinks(count) {
     [`${section()}.${section()}`, i * 35, ...Array.from({ length: 5 }, car)].join("-"))
 }
 
-const preload = await readFile(new URL("support/studio.js", import.meta.url), "utf8")
-
-await withSite(process.env.SITE, preload, async (visit) => {
+await withPage(async ({ visit }) => {
   const ride = (link, { flips, notch, ms }) => visit(`/?ride=${link}`, async (flips, notch, ms) => {
     for (let done = 0; done < flips; done++) await studio.tap("[role=switch]")
     await studio.keyDown(`Digit${notch}`)
@@ -52,8 +47,8 @@ await withSite(process.env.SITE, preload, async (visit) => {
 
   await test("the largest tune has a bell for each bar of its lap, and keeps its beat", async () => {
     // The nose has gone 3,113 feet, which is just past the second lap's first clack.
-    const off = await ride(largest, { flips: 0, notch: 8, ms: 34_500 })
-    const on = await ride(largest, { flips: 1, notch: 8, ms: 34_500 })
+    const off = await ride(largestLink, { flips: 0, notch: 8, ms: 34_500 })
+    const on = await ride(largestLink, { flips: 1, notch: 8, ms: 34_500 })
     assert.deepEqual(placings(on), placings(off))
     assert.equal(on.filter(({ tone }, i) => tone !== off[i].tone).length, 64 + 1)
   })

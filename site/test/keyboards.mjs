@@ -1,9 +1,8 @@
 #!/usr/bin/env node
 // Presses the keys of other keyboards in the built page. A page test has only QWERTY.
 import assert from "node:assert/strict"
-import { readFile } from "node:fs/promises"
 import { test } from "node:test"
-import { withSite } from "./support/chromium.mjs"
+import { withPage } from "./support/page.mjs"
 
 const letters = [..."ABCDEFGHIJKLMNOPQRSTUVWXYZ"]
 const printed = "BHASDFG"
@@ -37,9 +36,7 @@ async function tryKeys(keys) {
   return effects
 }
 
-const preload = await readFile(new URL("support/studio.js", import.meta.url), "utf8")
-
-await withSite(process.env.SITE, preload, async (visit) => {
+await withPage(async ({ visit }) => {
   async function assertEffects(keys) {
     const effects = await visit("/", tryKeys, keys)
     for (const [i, { code, key, due }] of keys.entries()) {

@@ -2,9 +2,8 @@
 // Drives the built page in Chromium, and checks what Web Audio is given. A page test can't see
 // past the Speaker port.
 import assert from "node:assert/strict"
-import { readFile } from "node:fs/promises"
 import { test } from "node:test"
-import { withSite } from "./support/chromium.mjs"
+import { largestLink, withPage } from "./support/page.mjs"
 
 // On these rails, several of this train's axles land together and the rest are 4 feet apart.
 const busy = {
@@ -21,9 +20,8 @@ const busy = {
   ].flatMap(([vehicle, offsets]) => offsets.map((offset) => ({ vehicle, offset }))),
 }
 
-// The longest train on a route of as many rails as there can be.
+// The rails and the axles of `largestLink`.
 const largest = {
-  address: "/?ride=summit8.quarry8.coast8.forest8.summit8.quarry8.prairie8.quarry8-150-diner-diner-diner-diner-diner",
   rails: [72, 32, 64, 36, 72, 32, 48, 32].flatMap((rail) => Array(8).fill(rail)),
   offsets: [8, 32, ...[40, 92, 144, 196, 248].flatMap((front) => [8, 12, 16, 36, 40, 44].map((at) => front + at))],
 }
@@ -55,9 +53,7 @@ function assertNear(actual, expected, tolerance, what) {
   assert.ok(Math.abs(actual - expected) <= tolerance, `${what} is ${actual}, and not ${expected}`)
 }
 
-const preload = await readFile(new URL("support/studio.js", import.meta.url), "utf8")
-
-await withSite(process.env.SITE, preload, async (visit) => {
+await withPage(async ({ visit }) => {
   for (const frameMs of [16, 100]) {
     await test(`each clack has its time, voice, volume and side, at ${frameMs} ms a frame`, async () => {
       const sounds = await visit(busy.address, async (frameMs) => {
@@ -86,7 +82,7 @@ await withSite(process.env.SITE, preload, async (visit) => {
       .flatMap((start) => joints.flatMap((joint) => largest.offsets.map((offset) => start + joint + offset)))
       .filter((foot) => foot > 0 && secondsToGo(foot) <= 36)
       .sort((a, b) => a - b)
-    const sounds = await visit(largest.address, async () => {
+    const sounds = await visit(`/?ride=${largestLink}`, async () => {
       await studio.keyDown("Digit8")
       await studio.wait(36_000, 100)
       return studio.sounds()
