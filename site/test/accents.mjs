@@ -3,7 +3,7 @@
 // the speaker was asked for one.
 import assert from "node:assert/strict"
 import { test } from "node:test"
-import { largestLink, withPage } from "./support/page.mjs"
+import { largestLink, rendered, weighed, withPage } from "./support/page.mjs"
 
 // Links to rides that are the same on every run. Their seats go from the nose to the tail.
 function drawLinks(count) {
@@ -15,17 +15,10 @@ function drawLinks(count) {
     [`${section()}.${section()}`, i * 35, ...Array.from({ length: 5 }, car)].join("-"))
 }
 
-await withPage(async ({ visit }) => {
-  const ride = (link, { flips, notch, ms }) => visit(`/?ride=${link}`, async (flips, notch, ms) => {
-    for (let done = 0; done < flips; done++) await studio.tap("[role=switch]")
-    await studio.keyDown(`Digit${notch}`)
-    await studio.wait(ms, 100)
-    return studio.clacks()
-  }, flips, notch, ms)
+const placings = (sounds) => sounds.map(({ time, gain, pan }) => ({ time, gain, pan }))
+const voices = (sounds) => sounds.map(({ voice }) => voice)
 
-  const placings = (clacks) => clacks.map(({ time, gain, pan }) => ({ time, gain, pan }))
-  const tones = (clacks) => clacks.map(({ tone }) => tone)
-
+await withPage(async ({ visit, ride }) => {
   await test("each downbeat has the bell's voice, and nothing else is changed", async () => {
     const [off, on, offAgain] = [
       await ride("coast-44-boxcar", { flips: 0, notch: 8, ms: 3300 }),
@@ -36,8 +29,8 @@ await withPage(async ({ visit }) => {
     // The boxcar's front axle has the fourth clack of every four.
     assert.equal(off.length, 12)
     assert.deepEqual(placings(on), placings(off))
-    assert.deepEqual(tones(on), tones(off).map((tone, i) => (i % 4 === 3 ? on[3].tone : tone)))
-    assert.ok(!tones(off).includes(on[3].tone))
+    assert.deepEqual(voices(on), voices(off).map((voice, i) => (i % 4 === 3 ? on[3].voice : voice)))
+    assert.ok(!voices(off).includes(on[3].voice))
     assert.deepEqual(offAgain, off)
   })
 
@@ -50,28 +43,14 @@ await withPage(async ({ visit }) => {
     const off = await ride(largestLink, { flips: 0, notch: 8, ms: 34_500 })
     const on = await ride(largestLink, { flips: 1, notch: 8, ms: 34_500 })
     assert.deepEqual(placings(on), placings(off))
-    assert.equal(on.filter(({ tone }, i) => tone !== off[i].tone).length, 64 + 1)
+    assert.equal(on.filter(({ voice }, i) => voice !== off[i].voice).length, 64 + 1)
   })
-
-  // What Chromium renders at each moment that has a clack, in a ride at notch 1. `bell` is the
-  // strength of the bell's pitch once the strike itself has died away.
-  const listen = (link, { flips, ms }) => visit(`/?ride=${link}`, async (flips, ms) => {
-    for (let done = 0; done < flips; done++) await studio.tap("[role=switch]")
-    await studio.keyDown("Digit1")
-    await studio.wait(ms, 100)
-    const moments = [...new Set(studio.sounds().map(({ time }) => time))]
-    const tape = await studio.record()
-    return moments.map((time) => ({
-      decibels: tape.loudness(time, time + 0.2),
-      bell: 20 * Math.log10(tape.strength(1975.5, time + 0.05, time + 0.15)),
-    }))
-  }, flips, ms)
 
   await test("a far downbeat is the quietest clack of its bar, and as loud as with the switch off", async () => {
     // The clacks come after 8, 24, 32, 48, 56, 72, 80 and 96 feet.
     const [off, on] = [
-      (await listen("prairie-72-boxcar", { flips: 0, ms: 8600 })).map(({ decibels }) => decibels),
-      (await listen("prairie-72-boxcar", { flips: 1, ms: 8600 })).map(({ decibels }) => decibels),
+      (await ride("prairie-72-boxcar", { flips: 0, notch: 1, ms: 8600 }, rendered)).map(({ decibels }) => decibels),
+      (await ride("prairie-72-boxcar", { flips: 1, notch: 1, ms: 8600 }, rendered)).map(({ decibels }) => decibels),
     ]
 
     assert.equal(on.length, 8)
@@ -84,8 +63,8 @@ await withPage(async ({ visit }) => {
 
   await test("an accent is louder than another clack just if it's nearer, and keeps its tone", async () => {
     // The clacks come after 8, 32 and 48 feet.
-    const [, nearClack, farAccent] = await listen("coast-31-boxcar", { flips: 1, ms: 4500 })
-    const [, farClack, nearAccent] = await listen("coast-48-boxcar", { flips: 1, ms: 4500 })
+    const [, nearClack, farAccent] = await ride("coast-31-boxcar", { flips: 1, notch: 1, ms: 4500 }, rendered)
+    const [, farClack, nearAccent] = await ride("coast-48-boxcar", { flips: 1, notch: 1, ms: 4500 }, rendered)
     assert.ok(farAccent.decibels < nearClack.decibels, `${farAccent.decibels} dB drowns ${nearClack.decibels}`)
     assert.ok(nearAccent.decibels > farClack.decibels, `${farClack.decibels} dB drowns ${nearAccent.decibels}`)
 
@@ -97,16 +76,17 @@ await withPage(async ({ visit }) => {
 
   for (const link of drawLinks(8)) {
     await test(`nearer axles are louder, and an accent changes only a clack's tone, in ${link}`, async () => {
-      const off = await ride(link, { flips: 0, notch: 8, ms: 3500 })
-      const on = await ride(link, { flips: 1, notch: 8, ms: 3500 })
+      const off = await ride(link, { flips: 0, notch: 8, ms: 3500 }, weighed)
+      const on = await ride(link, { flips: 1, notch: 8, ms: 3500 }, weighed)
       assert.equal(on.length, off.length)
-      assert.ok(on.some(({ tone }) => !tones(off).includes(tone)), "there's no accent")
+      assert.ok(on.some(({ voice }) => !voices(off).includes(voice)), "there's no accent")
       for (const [i, { decibels }] of on.entries()) {
         assert.ok(Math.abs(decibels - off[i].decibels) <= 1, `clack ${i} is ${decibels} dB, and not ${off[i].decibels}`)
       }
 
       // The further an axle is from the seat, the further it is to one side.
       for (const clacks of [off, on]) {
+        assert.equal(new Set(clacks.map(({ time, pan }) => `${time} ${pan}`)).size, clacks.length, "a clack is two sounds")
         for (const near of clacks) {
           for (const far of clacks.filter(({ pan }) => Math.abs(pan) > Math.abs(near.pan))) {
             assert.ok(near.decibels > far.decibels, `${far.decibels} dB is further off than ${near.decibels}`)
@@ -127,7 +107,7 @@ await withPage(async ({ visit }) => {
     ["forest-156-diner-ore-diner-ore-diner", 3300, 7],
   ]) {
     await test(`the bell's pitch is 20 dB stronger at the accent than in the rest of its bar, in ${link}`, async () => {
-      const bells = (await listen(link, { flips: 1, ms })).map(({ bell }) => bell)
+      const bells = (await ride(link, { flips: 1, notch: 1, ms }, rendered)).map(({ bell }) => bell)
       const [accent] = bells.splice(downbeat, 1)
       assert.ok(bells.length >= 2)
       assert.ok(accent - Math.max(...bells) >= 20, `it's ${accent} dB, among ${bells}`)

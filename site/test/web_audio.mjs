@@ -3,11 +3,11 @@
 // past the Speaker port.
 import assert from "node:assert/strict"
 import { test } from "node:test"
-import { largestLink, withPage } from "./support/page.mjs"
+import { largestLink, weighed, withPage } from "./support/page.mjs"
 
 // On these rails, several of this train's axles land together and the rest are 4 feet apart.
 const busy = {
-  address: "/?ride=quarry-60-diner-tanker-diner-diner-diner",
+  link: "quarry-60-diner-tanker-diner-diner-diner",
   rail: 32,
   seat: 60,
   axles: [
@@ -49,25 +49,25 @@ function crossings({ axles, rail }, seconds) {
   return found
 }
 
+// Numbers the values in the order in which they first appear.
+function numbered(values) {
+  const distinct = [...new Set(values)]
+  return values.map((value) => distinct.indexOf(value))
+}
+
 function assertNear(actual, expected, tolerance, what) {
   assert.ok(Math.abs(actual - expected) <= tolerance, `${what} is ${actual}, and not ${expected}`)
 }
 
-await withPage(async ({ visit }) => {
+await withPage(async ({ visit, ride }) => {
   for (const frameMs of [16, 100]) {
     await test(`each clack has its time, voice, volume and side, at ${frameMs} ms a frame`, async () => {
-      const sounds = await visit(busy.address, async (frameMs) => {
-        await studio.keyDown("Digit8")
-        await studio.wait(4000, frameMs)
-        return studio.sounds()
-      }, frameMs)
-
+      const sounds = await ride(busy.link, { ms: 4000, frameMs })
       const due = crossings(busy, 4)
-      const voices = [...new Set(due.map(({ vehicle }) => vehicle))]
       assert.equal(sounds.length, due.length)
+      assert.deepEqual(numbered(sounds.map(({ voice }) => voice)), numbered(due.map(({ vehicle }) => vehicle)))
       for (const [i, sound] of sounds.entries()) {
         const feet = due[i].offset - busy.seat
-        assert.equal(voices[sound.voice], due[i].vehicle)
         assertNear(sound.time, due[i].time + lagSeconds, 0.001, `clack ${i}'s time`)
         assertNear(sound.gain, (0.44 * 32) / (32 + Math.abs(feet)), 0.0001, `clack ${i}'s gain`)
         assertNear(sound.pan, feet / (64 + Math.abs(feet)), 0.0001, `clack ${i}'s pan`)
@@ -82,11 +82,7 @@ await withPage(async ({ visit }) => {
       .flatMap((start) => joints.flatMap((joint) => largest.offsets.map((offset) => start + joint + offset)))
       .filter((foot) => foot > 0 && secondsToGo(foot) <= 36)
       .sort((a, b) => a - b)
-    const sounds = await visit(`/?ride=${largestLink}`, async () => {
-      await studio.keyDown("Digit8")
-      await studio.wait(36_000, 100)
-      return studio.sounds()
-    })
+    const sounds = await ride(largestLink, { ms: 36_000 })
 
     assert.equal(due.filter((foot) => foot <= lap).length, 2048)
     assert.equal(sounds.length, due.length)
@@ -97,7 +93,7 @@ await withPage(async ({ visit }) => {
 
   for (const stallMs of [120, 149, 1000]) {
     await test(`stalls of ${stallMs} ms neither drop clacks nor bunch them`, async () => {
-      const sounds = await visit(busy.address, async (stallMs) => {
+      const sounds = await visit(`/?ride=${busy.link}`, async (stallMs) => {
         await studio.keyDown("Digit8")
         await studio.wait(3000)
         for (let stalls = 0; stalls < 10; stalls++) await studio.wait(stallMs, stallMs)
@@ -117,7 +113,7 @@ await withPage(async ({ visit }) => {
 
   for (const stepMs of [23, 81, 171]) {
     await test(`an audio clock that's read in steps of ${stepMs} ms doesn't shake the beat`, async () => {
-      const sounds = await visit(busy.address, async (stepMs) => {
+      const sounds = await visit(`/?ride=${busy.link}`, async (stepMs) => {
         studio.coarsenAudioClock(stepMs)
         await studio.keyDown("Digit8")
         await studio.wait(4000)
@@ -133,7 +129,7 @@ await withPage(async ({ visit }) => {
   }
 
   await test("an audio clock that sticks neither piles clacks up nor drops them", async () => {
-    const sounds = await visit(busy.address, async () => {
+    const sounds = await visit(`/?ride=${busy.link}`, async () => {
       await studio.keyDown("Digit8")
       await studio.wait(3000)
       studio.setAudioStalled(true)
@@ -170,7 +166,7 @@ await withPage(async ({ visit }) => {
       const notices = ["Tap or press a key for sound"]
       assert.deepEqual(seen.waiting, { notch: "4", speed: "0", rails: seen.start.rails, notices })
       assert.deepEqual(seen.after.notices, [])
-      assert.deepEqual(seen.sounds.map(({ voice }) => voice), [0, 1, 0, 1])
+      assert.deepEqual(numbered(seen.sounds.map(({ voice }) => voice)), [0, 1, 0, 1])
       for (const [i, feet] of [8, 24, 32, 48].entries()) {
         assertNear(seen.sounds[i].time, secondsToGo(feet, 4) + lagSeconds, 0.001, `clack ${i}'s time`)
       }
@@ -178,7 +174,7 @@ await withPage(async ({ visit }) => {
   }
 
   await test("a ride whose sound is stopped and restarted has the clacks of any other", async () => {
-    const ride = (stoppedMs) => visit(busy.address, async (stoppedMs) => {
+    const stopFor = (stoppedMs) => visit(`/?ride=${busy.link}`, async (stoppedMs) => {
       await studio.keyDown("Digit8")
       await studio.wait(3000)
       if (stoppedMs > 0) studio.interruptAudio()
@@ -188,9 +184,9 @@ await withPage(async ({ visit }) => {
       return studio.sounds()
     }, stoppedMs)
 
-    const stopped = await ride(2000)
+    const stopped = await stopFor(2000)
     assert.equal(stopped.length, crossings(busy, 4).length)
-    assert.deepEqual(stopped, await ride(0))
+    assert.deepEqual(stopped, await stopFor(0))
   })
 
   await test("with no Web Audio the train rides in silence, and the page says why", async () => {
@@ -225,11 +221,8 @@ await withPage(async ({ visit }) => {
 
   await test("the axle under the seat is the loudest, though the tanker's is 12 feet away", async () => {
     const due = crossings({ rail: 48, axles: [8, 32, 44, 56, 68].map((offset) => ({ offset })) }, 1.68)
-    const decibels = await visit("/?ride=prairie-32-tanker", async () => {
-      await studio.keyDown("Digit8")
-      await studio.wait(1680)
-      return studio.loudnesses()
-    })
+    const sounds = await ride("prairie-32-tanker", { ms: 1680, frameMs: 20 }, weighed)
+    const decibels = sounds.map((sound) => sound.decibels)
 
     assert.equal(decibels.length, 5)
     const [underSeat] = decibels.splice(due.findIndex(({ offset }) => offset === 32), 1)
@@ -239,14 +232,14 @@ await withPage(async ({ visit }) => {
 
   await test("from a seat over its axle, each kind of vehicle is within 1 dB of the others", async () => {
     // On these rails and at this speed, no other clack overlaps that of a vehicle's first axle.
-    const rides = ["8", "44-tanker", "48-boxcar", "44-ore", "48-caboose", "50-logs", "48-hopper", "50-coach", "48-diner"]
+    const setups = ["8", "44-tanker", "48-boxcar", "44-ore", "48-caboose", "50-logs", "48-hopper", "50-coach", "48-diner"]
     const decibels = []
-    for (const ride of rides) {
-      decibels.push(await visit(`/?ride=summit-${ride}`, async (time) => {
+    for (const setup of setups) {
+      decibels.push(await visit(`/?ride=summit-${setup}`, async (time) => {
         await studio.keyDown("Digit1")
         await studio.wait(5000, 100)
         return (await studio.record()).loudness(time, time + 0.2)
-      }, secondsToGo(parseInt(ride), 1) + lagSeconds))
+      }, secondsToGo(parseInt(setup), 1) + lagSeconds))
     }
 
     const span = Math.max(...decibels) - Math.min(...decibels)
@@ -286,7 +279,7 @@ await withPage(async ({ visit }) => {
   })
 
   await test("a busy train at full speed doesn't clip, with the horn over it", async () => {
-    const peak = await visit(busy.address, async () => {
+    const peak = await visit(`/?ride=${busy.link}`, async () => {
       await studio.keyDown("Digit8")
       await studio.keyDown("KeyH")
       await studio.wait(4000)

@@ -42,8 +42,11 @@ function connect(chromium) {
   }
 }
 
+const sourceOf = (value) => (typeof value === "function" ? `${value}` : JSON.stringify(value))
+
 // Calls `use(visit)`. Each `visit(address, steps, ...args)` opens a new tab with the script
-// `preload` in it, runs the function `steps` there, and gives what that returned.
+// `preload` in it, runs the function `steps` there, and gives what that returned. An argument
+// may be a function too. Each is sent as its text, so it can use only the tab's own globals.
 export async function withSite(folder, preload, use) {
   const { CHROME, CHROME_PATH, STET_NO_BROWSER_SANDBOX } = process.env
   const server = await serve(folder)
@@ -67,7 +70,7 @@ export async function withSite(folder, preload, use) {
     await send("Page.navigate", { url }, sessionId)
     await loaded
 
-    const expression = `studio.ready().then(() => (${steps})(...${JSON.stringify(args)}))`
+    const expression = `studio.ready().then(() => (${steps})(${args.map(sourceOf).join(", ")}))`
     const options = { expression, awaitPromise: true, returnByValue: true }
     const { result, exceptionDetails } = await send("Runtime.evaluate", options, sessionId)
     await send("Target.closeTarget", { targetId })

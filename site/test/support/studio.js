@@ -16,6 +16,8 @@ globalThis.studio = (() => {
   const frameCallbacks = new Map()
   const starts = []
   const outputs = new Map()
+  const voiceSamples = new Map()
+  const voiceEnergies = new Map()
 
   performance.now = () => pageMs
   window.cancelAnimationFrame = (id) => frameCallbacks.delete(id)
@@ -61,6 +63,16 @@ globalThis.studio = (() => {
     if (node === context.destination) return [{ gain, pan }]
     return (outputs.get(node) ?? []).flatMap((next) =>
       routes(next, gain * (node.gain?.value ?? 1), node.pan?.value ?? pan))
+  }
+
+  // A voice is a hash of all a sound's samples, so it's the same in every tab, and tests can compare
+  // one ride's with another's.
+  function voiceOf(buffer) {
+    const samples = buffer.getChannelData(0)
+    let hash = 0
+    for (const bits of new Int32Array(samples.buffer)) hash = Math.imul(hash ^ (hash >>> 15) ^ bits, 16_777_619)
+    voiceSamples.set(hash, samples)
+    return hash
   }
 
   // The A curve of IEC 61672, as a ratio of amplitudes.
@@ -150,33 +162,14 @@ globalThis.studio = (() => {
       for (let left = ms; left > 0; left -= frameMs) await frame(Math.min(left, frameMs))
     },
 
-    // Each sound that reaches the loudspeakers, in the order of booking. Their voices are
-    // numbered in the order in which they're first used.
-    sounds() {
-      const tones = starts.map(({ source }) => source.buffer.getChannelData(0).slice(0, 50).join())
-      const voices = [...new Set(tones)]
-      return starts.flatMap(({ source, time }, i) =>
-        routes(source).map((route) => ({ time, voice: voices.indexOf(tones[i]), ...route })))
-    },
+    // Each sound that reaches the loudspeakers, in the order of booking.
+    sounds: () => starts.flatMap(({ source, time }) =>
+      routes(source).map(({ gain, pan }) => ({ time, voice: voiceOf(source.buffer), gain, pan }))),
 
-    // The A-weighted energy of each of those sounds by itself, in decibels.
-    loudnesses: () => starts.flatMap(({ source }) => routes(source).map(({ gain }) =>
-      10 * Math.log10(gain ** 2 * aWeightedEnergy(source.buffer.getChannelData(0))))),
-
-    // Each clack, with its tone and its A-weighted energy in decibels, counting all that's added to it.
-    // Sounds that start together on one side are one clack, since each axle has its own side.
-    clacks() {
-      const sounds = starts.flatMap(({ source, time }) =>
-        routes(source).map((route) => ({ samples: source.buffer.getChannelData(0), time, ...route })))
-      const energies = new Map()
-      return [...Map.groupBy(sounds, ({ time, pan }) => `${time} ${pan}`).values()].map((parts) => {
-        const [{ time, gain, pan }] = parts
-        const mix = new Float32Array(Math.max(...parts.map(({ samples }) => samples.length)))
-        for (const part of parts) part.samples.forEach((it, i) => { mix[i] += it * (part.gain / gain) })
-        const tone = mix.slice(0, 50).join()
-        if (!energies.has(tone)) energies.set(tone, aWeightedEnergy(mix))
-        return { time, gain, pan, tone, decibels: 10 * Math.log10(gain ** 2 * energies.get(tone)) }
-      })
+    // The A-weighted energy of one of those sounds by itself. It's slow to find, so it isn't listed.
+    decibels({ voice, gain }) {
+      if (!voiceEnergies.has(voice)) voiceEnergies.set(voice, aWeightedEnergy(voiceSamples.get(voice)))
+      return 10 * Math.log10(gain ** 2 * voiceEnergies.get(voice))
     },
 
     // Renders all that was played. The result measures the sound between two times, in seconds.
