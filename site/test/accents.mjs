@@ -1,19 +1,9 @@
 #!/usr/bin/env node
-// Drives the built page in Chromium, and checks how an accent sounds. A page test only sees that
-// the speaker was asked for one.
+// Drives the built page in Chromium, and checks that an accent rings the bell. A page test only
+// sees that the speaker was asked for one. How loud it is belongs to loudness.mjs.
 import assert from "node:assert/strict"
 import { test } from "node:test"
-import { largestLink, rendered, weighed, withPage } from "./support/page.mjs"
-
-// Links to rides that are the same on every run. Their seats go from the nose to the tail.
-function drawLinks(count) {
-  let state = 1
-  const oneOf = (...choices) => choices[(state = (state * 48_271) % 2_147_483_647) % choices.length]
-  const section = () => oneOf("quarry", "forest", "prairie", "coast", "summit") + oneOf(1, 2, 3)
-  const car = () => oneOf("tanker", "boxcar", "ore", "caboose", "logs", "hopper", "coach", "diner")
-  return Array.from({ length: count }, (_, i) =>
-    [`${section()}.${section()}`, i * 35, ...Array.from({ length: 5 }, car)].join("-"))
-}
+import { largestLink, rendered, withPage } from "./support/page.mjs"
 
 const placings = (sounds) => sounds.map(({ time, gain, pan }) => ({ time, gain, pan }))
 const voices = (sounds) => sounds.map(({ voice }) => voice)
@@ -45,56 +35,6 @@ await withPage(async ({ visit, ride }) => {
     assert.deepEqual(placings(on), placings(off))
     assert.equal(on.filter(({ voice }, i) => voice !== off[i].voice).length, 64 + 1)
   })
-
-  await test("a far downbeat is the quietest clack of its bar, and as loud as with the switch off", async () => {
-    // The clacks come after 8, 24, 32, 48, 56, 72, 80 and 96 feet.
-    const [off, on] = [
-      (await ride("prairie-72-boxcar", { flips: 0, notch: 1, ms: 8600 }, rendered)).map(({ decibels }) => decibels),
-      (await ride("prairie-72-boxcar", { flips: 1, notch: 1, ms: 8600 }, rendered)).map(({ decibels }) => decibels),
-    ]
-
-    assert.equal(on.length, 8)
-    for (const first of [0, 4]) {
-      const bar = on.slice(first, first + 4)
-      assert.ok(Math.abs(on[first] - off[first]) <= 1, `it's ${on[first]} dB, and not ${off[first]}`)
-      assert.deepEqual([Math.min(...bar), Math.max(...bar)], [bar[0], bar[1]])
-    }
-  })
-
-  await test("an accent is louder than another clack just if it's nearer, and keeps its tone", async () => {
-    // The clacks come after 8, 32 and 48 feet.
-    const [, nearClack, farAccent] = await ride("coast-31-boxcar", { flips: 1, notch: 1, ms: 4500 }, rendered)
-    const [, farClack, nearAccent] = await ride("coast-48-boxcar", { flips: 1, notch: 1, ms: 4500 }, rendered)
-    assert.ok(farAccent.decibels < nearClack.decibels, `${farAccent.decibels} dB drowns ${nearClack.decibels}`)
-    assert.ok(nearAccent.decibels > farClack.decibels, `${farClack.decibels} dB drowns ${nearAccent.decibels}`)
-
-    // The left channel has a little less of the accent that's off to the right.
-    const tone = ({ bell, decibels }) => bell - decibels
-    assert.ok(Math.abs(tone(farAccent) - tone(nearAccent)) < 2, `${tone(farAccent)} and ${tone(nearAccent)}`)
-    for (const clack of [nearClack, farClack]) assert.ok(tone(farAccent) - tone(clack) > 20)
-  })
-
-  for (const link of drawLinks(8)) {
-    await test(`nearer axles are louder, and an accent changes only a clack's tone, in ${link}`, async () => {
-      const off = await ride(link, { flips: 0, notch: 8, ms: 3500 }, weighed)
-      const on = await ride(link, { flips: 1, notch: 8, ms: 3500 }, weighed)
-      assert.equal(on.length, off.length)
-      assert.ok(on.some(({ voice }) => !voices(off).includes(voice)), "there's no accent")
-      for (const [i, { decibels }] of on.entries()) {
-        assert.ok(Math.abs(decibels - off[i].decibels) <= 1, `clack ${i} is ${decibels} dB, and not ${off[i].decibels}`)
-      }
-
-      // The further an axle is from the seat, the further it is to one side.
-      for (const clacks of [off, on]) {
-        assert.equal(new Set(clacks.map(({ time, pan }) => `${time} ${pan}`)).size, clacks.length, "a clack is two sounds")
-        for (const near of clacks) {
-          for (const far of clacks.filter(({ pan }) => Math.abs(pan) > Math.abs(near.pan))) {
-            assert.ok(near.decibels > far.decibels, `${far.decibels} dB is further off than ${near.decibels}`)
-          }
-        }
-      }
-    })
-  }
 
   // In the first two the downbeat is far from the seat. In the others, five axles near the seat land
   // together, which is as loud as clacks get. Each ride is a bar long, and has its downbeat at the

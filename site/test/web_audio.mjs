@@ -1,9 +1,10 @@
 #!/usr/bin/env node
 // Drives the built page in Chromium, and checks what Web Audio is given. A page test can't see
-// past the Speaker port.
+// past the Speaker port. Which clacks are louder belongs to loudness.mjs.
 import assert from "node:assert/strict"
 import { test } from "node:test"
-import { largestLink, weighed, withPage } from "./support/page.mjs"
+import { crossings, lagSeconds, secondsToGo } from "./support/model.mjs"
+import { largestLink, withPage } from "./support/page.mjs"
 
 // On these rails, several of this train's axles land together and the rest are 4 feet apart.
 const busy = {
@@ -26,28 +27,7 @@ const largest = {
   offsets: [8, 32, ...[40, 92, 144, 196, 248].flatMap((front) => [8, 12, 16, 36, 40, 44].map((at) => front + at))],
 }
 
-const lagSeconds = 0.1
 const silence = 0.001
-
-// The train gains 24 miles an hour each second, until it's doing 8 for each notch.
-const pull = (24 * 5280) / 3600
-
-function secondsToGo(feet, notch = 8) {
-  const topSpeed = (8 * notch * 5280) / 3600
-  const runUp = topSpeed ** 2 / (2 * pull)
-  return feet < runUp ? Math.sqrt((2 * feet) / pull) : (feet + runUp) / topSpeed
-}
-
-// Each time that an axle meets a joint, in the first seconds of a ride at full throttle.
-function crossings({ axles, rail }, seconds) {
-  const found = []
-  for (let foot = 1; secondsToGo(foot) <= seconds; foot++) {
-    const landing = axles.filter(({ offset }) => (foot - offset) % rail === 0)
-    found.push(...landing.map((axle) => ({ ...axle, time: secondsToGo(foot) })))
-  }
-
-  return found
-}
 
 // Numbers the values in the order in which they first appear.
 function numbered(values) {
@@ -199,8 +179,7 @@ await withPage(async ({ visit, ride }) => {
     assert.deepEqual({ speed, notices }, { speed: "24", notices: ["This browser can't play sound"] })
   })
 
-  await test("the sound has a strike at each clack, louder if it's nearer, and no other", async () => {
-    // The seat is over the first of the engine's two axles.
+  await test("the sound has a strike at each clack, and no other", async () => {
     const due = crossings({ rail: 48, axles: [{ offset: 8 }, { offset: 32 }] }, 3)
     const heard = await visit("/?ride=prairie-8", async (times) => {
       await studio.keyDown("Digit8")
@@ -215,35 +194,7 @@ await withPage(async ({ visit, ride }) => {
     assert.equal(heard.length, 7)
     for (const [i, { before, strike }] of heard.entries()) {
       assert.ok(before < silence && strike > 0.1, `clack ${i} rises from ${before} to ${strike}`)
-      if (i % 2 === 1) assert.ok(strike < 0.8 * heard[i - 1].strike, `clack ${i} is too loud`)
     }
-  })
-
-  await test("the axle under the seat is the loudest, though the tanker's is 12 feet away", async () => {
-    const due = crossings({ rail: 48, axles: [8, 32, 44, 56, 68].map((offset) => ({ offset })) }, 1.68)
-    const sounds = await ride("prairie-32-tanker", { ms: 1680, frameMs: 20 }, weighed)
-    const decibels = sounds.map((sound) => sound.decibels)
-
-    assert.equal(decibels.length, 5)
-    const [underSeat] = decibels.splice(due.findIndex(({ offset }) => offset === 32), 1)
-    const lead = underSeat - Math.max(...decibels)
-    assert.ok(lead >= 1.5, `it leads by ${lead} dB`)
-  })
-
-  await test("from a seat over its axle, each kind of vehicle is within 1 dB of the others", async () => {
-    // On these rails and at this speed, no other clack overlaps that of a vehicle's first axle.
-    const setups = ["8", "44-tanker", "48-boxcar", "44-ore", "48-caboose", "50-logs", "48-hopper", "50-coach", "48-diner"]
-    const decibels = []
-    for (const setup of setups) {
-      decibels.push(await visit(`/?ride=summit-${setup}`, async (time) => {
-        await studio.keyDown("Digit1")
-        await studio.wait(5000, 100)
-        return (await studio.record()).loudness(time, time + 0.2)
-      }, secondsToGo(parseInt(setup), 1) + lagSeconds))
-    }
-
-    const span = Math.max(...decibels) - Math.min(...decibels)
-    assert.ok(span <= 1, `they span ${span} dB: ${decibels}`)
   })
 
   const chimes = { KeyA: 311.1, KeyS: 370, KeyD: 415.3, KeyF: 493.9, KeyG: 622.3 }
