@@ -12,10 +12,10 @@ pub type Blast { reeds: List<OscillatorNode>, valve: GainNode, began: F64 }
 
 pub fn blow(chime: Chime, context: AudioContext, output: AudioNode) -> Blast {
   now = context.current_time
-  bell = BiquadFilterNode(context, type: :lowpass, frequency: 2400)
+  lowpass = BiquadFilterNode(context, type: :lowpass, frequency: 2400)
   valve = GainNode(context, gain: 0)
   valve.gain.set_target_at_time(reed_level, now, 0.02)
-  bell.connect(valve)
+  lowpass.connect(valve)
   valve.connect(output)
 
   var reeds = List<OscillatorNode>()
@@ -23,7 +23,7 @@ pub fn blow(chime: Chime, context: AudioContext, output: AudioNode) -> Blast {
     // A reed starts flat, and comes up to pitch as the pressure builds.
     reed = OscillatorNode(context, type: :sawtooth, frequency: chime.hertz, detune: cents - 90.0)
     reed.detune.set_target_at_time(cents, now, 0.03)
-    reed.connect(bell)
+    reed.connect(lowpass)
     reed.start(now)
     reeds.push(reed)
   }

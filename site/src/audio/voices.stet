@@ -37,15 +37,17 @@ pub fn clack(vehicle: Vehicle) -> List<F32> {
     // Following the white noise only part of the way takes the hiss off it.
     noise += 0.45 * (rng.float() * 2.0 - 1.0 - noise)
     grit = 2.0 * voice.grit * noise * (-time / 0.014).exp()
-    samples.push((thump(voice, time) + ring(voice, time) + grit) * edge_fade(index))
+    samples.push(
+      (thump(voice, time) + ring(voice.ring, voice.ring_time, time) + grit) * edge_fade(index)
+    )
   }
 
-  to_peak(voice, samples)
+  to_peak(voice.peak, samples)
 }
 
-fn to_peak(voice: Voice, samples: [F64]) -> List<F32> {
+fn to_peak(peak: F64, samples: [F64]) -> List<F32> {
   highest = samples.map(sample => sample.abs()).max() else panic("a clack has samples")
-  samples.map(sample => F32(voice.peak * sample / highest))
+  samples.map(sample => F32(peak * sample / highest))
 }
 
 // The pitch starts high and drops at once, as a drum skin's does.
@@ -54,10 +56,10 @@ fn thump(voice: Voice, time: F64) -> F64 {
   (tau * cycles).sin() * (-time / 0.04).exp()
 }
 
-fn ring(voice: Voice, time: F64) -> F64 {
+fn ring(hertz: F64, ring_time: F64, time: F64) -> F64 {
   overtones.sum(ratio => {
-    fade = (-time * ratio.sqrt() / voice.ring_time).exp()
-    0.7 * (tau * voice.ring * ratio * time).sin() * fade / ratio.sqrt()
+    fade = (-time * ratio.sqrt() / ring_time).exp()
+    0.7 * (tau * hertz * ratio * time).sin() * fade / ratio.sqrt()
   })
 }
 
@@ -66,17 +68,20 @@ fn edge_fade(index: Int) -> F64 {
   min(1.0, min(F64(index) / 12.0, F64(clack_samples - 1 - index) / 2000.0))
 }
 
-// An accented clack has this voice in place of its vehicle's. It's no louder, but it's higher than
-// any wheel and rings for longer. Its note is a B, which is in the horn's chord.
-const bell_voice = Voice { thump: 0.0, ring: 1975.5, ring_time: 0.08, grit: 0.0, peak: 0.2277 }
+// An accented clack has the bell's voice in place of its vehicle's. That's a ring alone, which is
+// no louder than a clack, but is higher than any wheel and lasts for longer. Its note is a B, which
+// is in the horn's chord.
+const bell_hertz = 1975.5
+const bell_ring_time = 0.08
+const bell_peak = 0.2277
 
 pub fn bell() -> List<F32> {
   samples = List.filled_by(
     clack_samples,
-    index => ring(bell_voice, F64(index) / F64(sample_rate)) * edge_fade(index),
+    index => ring(bell_hertz, bell_ring_time, F64(index) / F64(sample_rate)) * edge_fade(index),
   )
 
-  to_peak(bell_voice, samples)
+  to_peak(bell_peak, samples)
 }
 
 // The brake's burst of air, which does for an open hi-hat.

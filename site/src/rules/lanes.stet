@@ -6,13 +6,16 @@ import ./tune { Bar, Note }
 // Two dots whose middles are this far apart don't touch, even with their outlines.
 const spacing = 32
 
+// This leaves a unit all round a dot for its outline.
+const largest_radius = F64(spacing - 2) / 2.0
+
 // `drop` is how far the dot is below the middle of its lane.
 pub data Dot { note: Note, tick: Tick, drop: Int }
 
 pub fn radius(place: Size, note: Note) -> F64 {
   claim result <= F64(spacing) / 2.0 - 1.0
 
-  15.0 * seat.volume(place, note.axle.offset).sqrt()
+  largest_radius * seat.volume(place, note.axle.offset).sqrt()
 }
 
 // The dots of the unit with this number.

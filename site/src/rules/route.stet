@@ -17,7 +17,7 @@ pub data Rail { track: Track, joint: Size }
 // A place that's this many feet past the joint of the rail with this index.
 pub data Spot { index: Size, feet: Size }
 
-// A track by itself, as the examples and old links have it.
+// A track by itself, which is an example's route. A link writes it as just the track's name.
 pub fn plain(track: Track) -> Route { Route { sections: [Section { track, rails: 4 }] } }
 
 fn Section.length(self) -> Int { @rails * @track.rail }

@@ -37,7 +37,7 @@ test "axles that land together light up together" {
   expect tab.count(css(".spark")) == 2 and tab.count(css("#note-8.lit, #note-72.lit")) == 2
 }
 
-test "moving the seat moves the accent, and leaves the feel" {
+test "moving the seat changes which axle is loudest, and leaves the feel" {
   tab = open_tab("/")
   tab.type("Seat", "72")
   expect tab.attribute("Seat", "aria-valuetext") == "Boxcar, 72 ft from the front"
