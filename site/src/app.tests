@@ -1,5 +1,27 @@
 import test_tabs { becomes_true, css, open_tab, wait }
-import ./audio/listener { Listener }
+import ./audio/listener { Listener, heard }
+import ./helpers { accent_switch, stamped }
+
+test "the README's first rhythm goes as it says" with test_tabs, Speaker = Listener {} {
+  set_time_limit(120s)
+  tab = open_tab("/")
+  tab.set_frame_rate(20)
+  tab.click("All aboard!")
+  wait(2s)
+  expect tab.texts(css("#feel, #tempo")) == ["44", "Shuffle"]
+  tab.click("Couple Tanker")
+  expect tab.texts(css("#feel")) == ["Swing"] and stamped(tab) == ["Swing"]
+  tab.click("Uncouple car 2, Tanker")
+  expect tab.texts(css("#feel")) == ["Shuffle"]
+  tab.click("Add a section")
+  tab.click("Coast, 64 ft rails")
+  expect tab.texts(css(".sheet li strong"))
+    == ["Swing", "Shuffle", "Shuffle", "Shuffle", "No name", "Tresillo", "Tresillo", "Tresillo"]
+  tab.click(accent_switch)
+  wait(1s)
+  expect heard().count(hit => hit.is_accented) == 1
+  expect tab.address() == "/?ride=prairie4.coast4-20-boxcar"
+}
 
 test "the longest train fits a small phone" with test_tabs {
   tab = open_tab("/?ride=summit-300-diner-diner-diner-diner-diner")
